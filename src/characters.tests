@@ -1,0 +1,63 @@
+fn spelled(alphabet: Str) -> Text {
+  Alphabet.parse(alphabet).chars.map(char => "{char}").join("")
+}
+
+fn weights(alphabet: Str, confusable: Str) -> Place {
+  Confusables.parse(confusable).merge(Alphabet.parse(alphabet))
+}
+
+test "an alphabet has characters and ranges" {
+  expect spelled("2-5A-CXa-b") == "2345ABCXab"
+  expect spelled("-ÄÖ") == "-ÄÖ"
+  expect spelled("A-A_-") == "A_-"
+}
+
+test "an alphabet that's likely a mistake is refused" {
+  expect spelled("") fails :empty_alphabet
+  expect spelled(each("A B", "A\u{1b}")) fails :unreadable
+  expect spelled("A-FC") fails :repeated('C')
+  expect spelled("Z-A") fails :bad_range('Z', 'A')
+  expect spelled("0-Z") fails :bad_range('0', 'Z')
+  expect spelled("A-C-E") fails :stray_dash
+}
+
+test "confusable characters make one heavier sound" {
+  expect weights("0-3IO", "") == [1, 1, 1, 1, 1, 1]
+  expect weights("0-3IO", each("0O,1I", "0O 1I", "O0, I1I,")) == [2, 2, 1, 1]
+}
+
+test "only the characters that a place can have add to a sound's weight" {
+  expect weights("0-2", "0O,1IL") == [1, 1, 1]
+  expect weights("0Oo", "0O") == [2, 1]
+}
+
+test "groups that share a character are merged, even if the alphabet lacks it" {
+  expect weights("BDPTX", "BD,PT,DP") == [4, 1]
+  expect weights("0QX", "0O,OQ") == [2, 1]
+}
+
+test "a group of one character is refused" {
+  expect Confusables.parse(each("0,O", "00")) fails :lone_confusable('0')
+}
+
+type Letter = a | b | c | d | e | f
+
+test "two characters have one sound just if a chain of pairs links them" (
+  pairs: List<(Letter, Letter)>,
+) {
+  links = pairs.filter(((left, right)) => left != right)
+  confusables = Confusables.parse(links.map(((left, right)) => left.name + right.name).join(","))
+  for start in Letter.all {
+    var linked = Set.of([start])
+    for _ in Letter.all {
+      for (left, right) in links {
+        if linked.has(left) or linked.has(right) { linked.extend([left, right]) }
+      }
+    }
+
+    for other in Letter.all.filter(letter => letter != start) {
+      place = confusables.merge(Alphabet.parse(start.name + other.name))
+      expect place == if linked.has(other) { [2] } else { [1, 1] }
+    }
+  }
+}
