@@ -1,0 +1,102 @@
+// A code template, such as BK-??####, which mixes fixed characters with random ones.
+import ./characters { Alphabet, Confusables }
+import ./sounds { Place }
+
+pub table Problem | message: Str {
+  no_wildcard     | "the template has no random character: write # for a digit, ? for a capital or * for one from the alphabet"
+  unreadable      | "the template can't have control characters"
+  bad_escape      | `a \ in the template has to come before #, ?, * or \`
+}
+
+table Wildcard | symbol: Char {
+  digit        | '#'
+  capital      | '?'
+  custom       | '*'
+}
+
+type Piece = fixed(Char) | random(Wildcard)
+
+pub type Template { pieces: List<Piece>, alphabet: Alphabet }
+
+fn wildcard_for(char: Char) -> Wildcard? {
+  Wildcard.all.first_where(wildcard => wildcard.symbol == char)
+}
+
+fn needs_escape(char: Char) -> Bool { char == '\\' or wildcard_for(char) is not none }
+
+// `alphabet` is what a * is drawn from.
+pub fn Template.parse(text: Str, take alphabet: Alphabet) -> Template {
+  var pieces = List<Piece>(), is_escaped = false
+  for char in text.chars {
+    if char.is_unsafe_to_print() { fail Problem.unreadable }
+    if is_escaped {
+      if not needs_escape(char) { fail Problem.bad_escape }
+      pieces.push(:fixed(char))
+      is_escaped = false
+    } else if char == '\\' {
+      is_escaped = true
+    } else if wildcard_for(char) is some(wildcard) {
+      pieces.push(:random(wildcard))
+    } else {
+      pieces.push(:fixed(char))
+    }
+  }
+
+  if is_escaped { fail Problem.bad_escape }
+  if not pieces.any(piece => piece is :random(_)) { fail Problem.no_wildcard }
+  Template { pieces, alphabet }
+}
+
+// Returns the template as `parse` reads it.
+pub fn Template.text(self) -> Text {
+  var text = ""
+  for piece in @pieces {
+    match piece {
+      :fixed(char) => text.add(if needs_escape(char) { "\\{char}" } else { "{char}" })
+      :random(wildcard) => text.push_char(wildcard.symbol)
+    }
+  }
+
+  text
+}
+
+// The number of characters in a code, and how many of those are random.
+pub fn Template.length(self) -> Int { @pieces.size }
+pub fn Template.random_length(self) -> Int { @pieces.count(piece => piece is :random(_)) }
+
+// Returns what each random character sounds like. Fixed characters are the same in every code, so
+// they don't help to tell codes apart.
+pub fn Template.places(self, confusables: Confusables) -> List<Place> {
+  @alphabets().map(alphabet => confusables.merge(alphabet))
+}
+
+fn Template.alphabets(self) -> List<Alphabet> {
+  @pieces.filter_map(piece => match piece {
+    :fixed(_) => none
+    :random(:digit) => Alphabet.digits()
+    :random(:capital) => Alphabet.capitals()
+    :random(:custom) => @alphabet
+  })
+}
+
+// Returns the template with `random_length` random characters. It drops them from the end, or
+// repeats the last one. Every fixed character stays.
+pub fn Template.resized(self, random_length: Int) -> Template {
+  require random_length >= 1
+
+  last = @random_length() - 1
+  var pieces = List<Piece>(), seen = 0
+  for piece in @pieces {
+    if piece is :fixed(_) {
+      pieces.push(piece)
+    } else {
+      if seen < random_length {
+        pieces.grow_by(if seen == last { random_length - seen } else { 1 }, piece)
+      }
+
+      seen += 1
+    }
+  }
+
+  Template { pieces, alphabet: @alphabet }
+}
