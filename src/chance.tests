@@ -10,3 +10,46 @@ test "a fraction is written in lowest terms" {
   expect Chance.of(0, 16).fraction_text() == "0/1"
   expect Chance.of(16, 16).fraction_text() == "1/1"
 }
+
+fn parsed(text: Str) -> Text? { Chance.parse(text)?.fraction_text() }
+
+test "a budget is a percentage or a fraction" {
+  expect parsed(each("0.1%", ".1%", "00.100%", "1/1000", "2/2000")) == "1/1000"
+  expect parsed(each("0%", "0/5")) == "0/1"
+  expect parsed(each("100%", "1/1")) == "1/1"
+  expect parsed("0.00000000000000000001%") == "1/10000000000000000000000"
+}
+
+test "anything else isn't a budget" {
+  expect parsed(each("", "0.5", "1", "%", ".%", "-1%", "1.2.3%", "1e-3%", "0,1%", "1/", "1/2%"))
+    is none
+  expect parsed(each("100.01%", "3/2", "0/0")) is none
+}
+
+test "a description has four significant digits, and says whether they're exact" {
+  expect Chance.of(2, 3).description() == "about 66.67%"
+  expect Chance.of(1, 2).description() == "exactly 50%"
+  expect Chance.of(1, 10).description() == "exactly 10% (1 in 10)"
+  expect Chance.of(1, 800).description() == "exactly 0.125% (1 in 800)"
+  expect Chance.of(3, 7_000_000).description() == "about 0.00004286% (1 in 2,333,333)"
+  expect Chance.of(99_999, 10_000_000).description() == "about 1.0000% (1 in 100)"
+}
+
+test "only a chance of 0 or 1 is described as one" {
+  most = Int.max_value()
+  expect Chance.of(0, most).description() == "exactly 0 (impossible)"
+  expect Chance.of(1, most).description()
+    == "about 0.00000000000000001084% (1 in 9,223,372,036,854,775,807)"
+  expect Chance.of(9999, 10_000).description() == "exactly 99.99%"
+  expect Chance.of(most - 1, most).description() == "over 99.99%, but not certain"
+  expect Chance.of(most, most).description() == "exactly 1 (certain)"
+}
+
+test "a percentage is within half of its last digit" (cases: u32, others: u32) {
+  chance = Chance.of(Int(cases) + 1, Int(cases) + Int(others) + 2)
+  [word, number] = chance.percentage().words().list() else panic("it has two words")
+  shown = Chance.parse(number) else panic("it's a percentage")
+  error = shown.cases.mul(chance.total).sub(chance.cases.mul(shown.total)).abs()
+  expect error.mul_int(2).compare(chance.total) <= 0
+  expect (word == "exactly") == error.is_zero()
+}
