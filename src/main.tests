@@ -1,0 +1,118 @@
+// These tests run the real main on a simulated machine.
+import server/scenarios { CommandResult, run_command }
+
+fn with_tool(scene: fn()) {
+  scenarios.run(main, autostart: false, files: [("days.txt", "\u{feff}3\r\n9\r\n2x2\r\n")], scene)
+}
+
+fn refused(exit_code: u8, message: Str) -> CommandResult {
+  CommandResult { exit_code, stderr: "code-budget: {message}\n" }
+}
+
+const booking_report = """
+  Riskiest day: day 7, with 700 live codes
+  Risk budget:  exactly 0.1% (1 in 1,000)
+
+  Your template is over the budget.
+    Template:         BK-******
+    Length:           9 characters, 6 random
+    Possible codes:   2,176,782,336
+    Distinguishable:  594,823,321
+    Collision chance: about 0.2928% (1 in 342)
+    Retry chance:     about 0.0008378% (1 in 119,362)
+
+  This is the shortest length within the budget.
+    Template:         BK-*******
+    Length:           10 characters, 7 random
+    Possible codes:   78,364,164,096
+    Distinguishable:  17,249,876,309
+    Collision chance: about 0.01403% (1 in 7,128)
+    Retry chance:     about 0.00004008% (1 in 2,494,716)
+
+  """
+
+test "it reports the riskiest day, the template's odds and the shortest length" with scenarios {
+  with_tool(() => {
+    for confusable in ["-c 0O,1I,MN,BDPTV", "-c 0O,1I -c 'MN BDP' --confusable PTV"] {
+      expect run_command("'BK-******' 100x5 160 40 --lifetime 7 --budget 0.1% {confusable}")
+        == CommandResult { stdout: booking_report }
+    }
+  })
+}
+
+const just_right_report = """
+  Riskiest day: day 1, with 2 live codes
+  Risk budget:  exactly 39.07%
+
+  Your template is within the budget.
+    Template:         **
+    Length:           2 characters, 2 random
+    Possible codes:   16
+    Distinguishable:  4
+    Collision chance: about 39.06%
+    Retry chance:     about 39.06%
+
+  That's also the shortest length within the budget.
+
+  """
+
+test "a template that's just right isn't shown twice" with scenarios {
+  with_tool(() => {
+    expect run_command("'**' 2 -l 1 -b 39.07% -a A-D -c ABC")
+      == CommandResult { stdout: just_right_report }
+  })
+}
+
+test "the chance is exactly one once live codes outnumber the distinguishable ones" with scenarios {
+  with_tool(() => {
+    expect run_command("'A#' 5 5 -l 2 -b 1% -c 59").stdout
+      .contains("Collision chance: exactly 1 (certain)")
+    expect run_command("'A#' 5 4 -l 2 -b 1% -c 59").stdout
+      .contains("Collision chance: about 99.93%")
+  })
+}
+
+test "volumes can come from a file or from standard input" with scenarios {
+  with_tool(() => {
+    expected = run_command("'####' 3 9 2 2 -l 3 -b 1%")
+    expect expected.stdout.starts_with("Riskiest day: day 3, with 14 live codes\n")
+    expect run_command("'####' -f days.txt -l 3 -b 1%") == expected
+    expect run_command("'####' -f - -l 3 -b 1%", input: "3 9 2 2") == expected
+  })
+}
+
+test "it exits with 1 if no length is within the budget" with scenarios {
+  with_tool(() => {
+    zero = run_command("'##' 2 -l 1 -b 0%")
+    expect zero.exit_code == 1 and zero.stdout.ends_with("two codes may always be the same.\n")
+    alike = run_command("'#*' 2 -l 1 -b 1% -a MN -c MN")
+    expect alike.exit_code == 1 and alike.stdout.ends_with("has only one sound.\n")
+  })
+}
+
+test "it exits with 2 for a mistake in the input" with scenarios {
+  with_tool(() => {
+    for (arguments, message) in [
+      ("'#' -l 1 -b 1%", "there are no daily volumes"),
+      ("'#' 1,500 -l 1 -b 1%", `"1,500" isn't a volume, such as 1500 or 1500x30`),
+      ("'#' 5 -f days.txt -l 1 -b 1%", "give volumes or --volumes-file, but not both"),
+      ("'#' -f missing -l 1 -b 1%", `"missing": no such file or folder`),
+      ("'#' 5 -l 0 -b 1%", "--lifetime: has to be at least 1 (see --help)"),
+      ("'#' 5 -l 1 -b 0.5", "--budget has to be a chance from 0% to 100%, such as 0.1% or 1/1000"),
+      ("'*' 5 -l 1 -b 1% -a ABA", "the alphabet has A twice"),
+      ("'*' 5 -l 1 -b 1% -c 0,O", "0 has nothing to be confused with: write groups, as in 0O,1IL"),
+      ("BK-XXXX 5 -l 1 -b 1%", template.Problem.no_wildcard.message),
+    ] {
+      expect run_command(arguments) == refused(2, message)
+    }
+  })
+}
+
+test "it exits with 3 for volumes that are too large to add up" with scenarios {
+  with_tool(() => {
+    expect run_command("'#' 1000000000001 -l 1 -b 1%")
+      == refused(3, "too large for exact work: over 1,000,000,000,000 codes in a day")
+    expect run_command("'#' 1x1000001 -l 1 -b 1%")
+      == refused(3, "too large for exact work: over 1,000,000 days")
+  })
+}

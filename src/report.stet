@@ -1,0 +1,45 @@
+// Words a plan for the person who asked for it.
+import big { Integer }
+import ./chance { Chance }
+import ./sizing { Assessment, Plan }
+import ./template { Template }
+
+pub fn text(plan: Plan, given: Template, budget: Chance) -> Text {
+  sections: List<Text> = [heading(plan, budget), verdict(plan, given, budget), advice(plan, given)]
+  sections.join("\n")
+}
+
+fn heading(plan: Plan, budget: Chance) -> Text {
+  day = "day {plan.day.number.with_commas()}, with {plan.day.live.with_noun("live code")}"
+  "Riskiest day: {day}\nRisk budget:  {budget.description()}\n"
+}
+
+fn verdict(plan: Plan, given: Template, budget: Chance) -> Text {
+  side = if plan.given.odds.collision.is_at_most(budget) { "within" } else { "over" }
+  "Your template is {side} the budget.\n" + details(given, plan.given)
+}
+
+fn advice(plan: Plan, given: Template) -> Text {
+  match plan.advice {
+    :shortest(found) if found.length == given.random_length() =>
+      "That's also the shortest length within the budget.\n"
+    :shortest(found) => "This is the shortest length within the budget.\n"
+      + details(given.resized(found.length), found)
+    :zero_budget => "No length is within a budget of 0, since two codes may always be the same.\n"
+    :single_sound =>
+      "No length is within the budget, since the last random character has only one sound.\n"
+  }
+}
+
+fn details(shown: Template, assessment: Assessment) -> Text {
+  length = "{shown.length().with_noun("character")}, {assessment.length.with_commas()} random"
+  row("Template", shown.text())
+    + row("Length", length)
+    + row("Possible codes", with_commas(assessment.sounds.code_count))
+    + row("Distinguishable", with_commas(assessment.sounds.sound_count))
+    + row("Collision chance", assessment.odds.collision.description())
+    + row("Retry chance", assessment.odds.retry.description())
+}
+
+fn row(label: Str, value: Str) -> Text { "  " + "{label}:".pad_end(18) + "{value}\n" }
+fn with_commas(number: Integer) -> Text { number.decimal().with_commas() }
