@@ -81,7 +81,9 @@ fn run(options: Options) -> Outcome {
 
   plan = sizing.plan(given.places(confusables), daily, options.lifetime, budget)
   Console.print(report.text(plan, given, budget).trim_end())
-  match plan.advice {
+  (some(_), some(advice)) = (plan.given, plan.advice)
+    else fail too_large("{plan.day.live.with_noun("live code")} with this template and budget")
+  match advice {
     :shortest(_) => :sized
     :zero_budget | :single_sound => :no_length
   }

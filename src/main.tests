@@ -116,3 +116,31 @@ test "it exits with 3 for volumes that are too large to add up" with scenarios {
       == refused(3, "too large for exact work: over 1,000,000 days")
   })
 }
+
+const partial_report = """
+  Riskiest day: day 30, with 3,000,000 live codes
+  Risk budget:  exactly 1% (1 in 100)
+
+  Your template is over the budget.
+    Template:         ######
+    Length:           6 characters, 6 random
+    Possible codes:   1,000,000
+    Distinguishable:  1,000,000
+    Collision chance: exactly 1 (certain)
+    Retry chance:     exactly 1 (certain)
+
+  The shortest length is too large a job to work out exactly.
+
+  """
+
+test "it exits with 3 if exact work is out of reach, after printing what it knows" with scenarios {
+  with_tool(() => {
+    refusal =
+      refused(3, "too large for exact work: 3,000,000 live codes with this template and budget")
+    expect run_command("'######' 100000x30 -l 30 -b 1%")
+      == CommandResult { ..refusal, stdout: partial_report }
+
+    longer = run_command("'#######' 100000x30 -l 30 -b 1%")
+    expect longer.exit_code == 3 and not longer.stdout.contains("chance")
+  })
+}

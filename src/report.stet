@@ -15,12 +15,15 @@ fn heading(plan: Plan, budget: Chance) -> Text {
 }
 
 fn verdict(plan: Plan, given: Template, budget: Chance) -> Text {
-  side = if plan.given.odds.collision.is_at_most(budget) { "within" } else { "over" }
-  "Your template is {side} the budget.\n" + details(given, plan.given)
+  assessment =
+    plan.given else return "Your template's odds are too large a job to work out exactly.\n"
+  side = if assessment.odds.collision.is_at_most(budget) { "within" } else { "over" }
+  "Your template is {side} the budget.\n" + details(given, assessment)
 }
 
 fn advice(plan: Plan, given: Template) -> Text {
-  match plan.advice {
+  answer = plan.advice else return "The shortest length is too large a job to work out exactly.\n"
+  match answer {
     :shortest(found) if found.length == given.random_length() =>
       "That's also the shortest length within the budget.\n"
     :shortest(found) => "This is the shortest length within the budget.\n"

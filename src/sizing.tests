@@ -2,9 +2,10 @@ const digit: Place = List.filled(10, 1)
 
 fn advised(places: Places, live: Live, budget: Chance) -> Text {
   match plan(places, [live], 1, budget).advice {
-    :shortest(found) => "{found.length}"
-    :zero_budget => "zero budget"
-    :single_sound => "single sound"
+    some(:shortest(found)) => "{found.length}"
+    some(:zero_budget) => "zero budget"
+    some(:single_sound) => "single sound"
+    none => "too large"
   }
 }
 
@@ -15,8 +16,8 @@ test "a chance that equals the budget is within it" {
 
 test "a template that's longer than it needs to be is shortened" {
   result = plan(List.filled(8, digit), [2], 1, Chance.of(1, 100))
-  expect result.given.odds.collision.fraction_text() == "1/100000000"
-  expect result.advice is :shortest(Assessment { length: 2, .. })
+  expect result.given?.odds.collision.fraction_text() == "1/100000000"
+  expect result.advice is some(:shortest(Assessment { length: 2, .. }))
 }
 
 test "confusable characters call for a longer code" {
@@ -36,6 +37,29 @@ test "no length is recommended if none meets the budget" {
   expect advised([[3], digit], 2, Chance.of(1, 100)) == "3"
 }
 
+test "volumes that are too large are refused before any long work" {
+  result = plan(List.filled(19, digit), [each(1_000_000, volumes.max_volume)], 1, Chance.of(1, 2))
+  expect result.given is none and result.advice is none
+}
+
+test "outnumbered sounds take no work, however large the volume" {
+  result = plan([digit, digit], [volumes.max_volume], 1, Chance.of(1, 2))
+  expect result.given?.odds.collision.is_one() == true
+  expect result.advice is none
+}
+
+test "a template that's too long to assess still gets advice" {
+  result = plan(List.filled(1000, digit), [2], 1, Chance.of(1, 100), Allowance { left: 1e4 })
+  expect result.given is none
+  expect result.advice is some(:shortest(Assessment { length: 2, .. }))
+}
+
+test "a long search is refused, even if each length takes little work" {
+  lopsided: Place = [1000, 1]
+  expect advised([lopsided], 2, Chance.of(9, 10)) == "53"
+  expect plan([lopsided], [2], 1, Chance.of(9, 10), Allowance { left: 1e5 }).advice is none
+}
+
 type Few = Int where 1 <= it <= 4
 type SmallPlace = List<Few> where 2 <= it.size <= 4
 type Week = List<Few> where 1 <= it.size <= 7
@@ -48,7 +72,9 @@ fn meets_budget(places: [Place], daily: Week, lifetime: Few, budget: Chance) -> 
       if issued <= day < issued + lifetime { live += volume }
     }
 
-    if not assess(copy places, live).odds.collision.is_at_most(budget) { return false }
+    if not assess(copy places, live, Allowance {}).odds.collision.is_at_most(budget) {
+      return false
+    }
   }
 
   true
@@ -68,7 +94,7 @@ test "the advice is the first length that meets the budget on every day" (
   while not meets_budget(places, daily, lifetime, budget) { places.push(repeated) }
 
   result = plan(given, daily.map(volume => Int(volume)), lifetime, budget)
-  :shortest(found) = result.advice else panic("some length meets the budget")
-  expect found == assess(places, result.day.live)
-  expect result.given == assess(given, result.day.live)
+  some(:shortest(found)) = result.advice else panic("some length meets the budget")
+  expect found == assess(places, result.day.live, Allowance {})
+  expect result.given == assess(given, result.day.live, Allowance {})
 }
