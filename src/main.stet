@@ -18,6 +18,7 @@ data Options {
   confusable: List<Text>,  // groups of characters that sound alike, as in 0O,1I,BDP
   alphabet: Text = "0-9A-Z",  // what a * is drawn from
   volumes_file: cli.FileOrDash?,  // read the volumes from a file
+  fractions: Bool,  // write the odds as exact fractions, which may be very long
 }
 
 Options is cli.Cli {
@@ -80,7 +81,8 @@ fn run(options: Options) -> Outcome {
   daily = read_volumes(options)
 
   plan = sizing.plan(given.places(confusables), daily, options.lifetime, budget)
-  Console.print(report.text(plan, given, budget).trim_end())
+  notation: report.Notation = if options.fractions { :fraction } else { :percentage }
+  Console.print(report.text(plan, given, budget, notation).trim_end())
   (some(_), some(advice)) = (plan.given, plan.advice)
     else fail too_large("{plan.day.live.with_noun("live code")} with this template and budget")
   match advice {

@@ -72,6 +72,13 @@ test "the chance is exactly one once live codes outnumber the distinguishable on
   })
 }
 
+test "--fractions writes the odds in full" with scenarios {
+  with_tool(() => {
+    expect run_command("'*' 3 -l 1 -b 90% -a A-D -c AB --fractions").stdout
+      .contains("  Collision chance: 13/16\n  Retry chance:     7/10\n")
+  })
+}
+
 test "volumes can come from a file or from standard input" with scenarios {
   with_tool(() => {
     expected = run_command("'####' 3 9 2 2 -l 3 -b 1%")

@@ -27,7 +27,9 @@ def chances_all_differ(weights, most):
 
 
 def check_chance(shown, exact):
-    if shown.startswith("exactly 0 "):
+    if "/" in shown:
+        assert shown == f"{exact.numerator}/{exact.denominator}"
+    elif shown.startswith("exactly 0 "):
         assert exact == 0
     elif shown.startswith("exactly 1 "):
         assert exact == 1
@@ -49,6 +51,7 @@ def check_case(rng):
     budget = Fraction(1, rng.randint(1, 8))
     arguments = ["B0-" + wildcards, *map(str, volumes), "-l", str(lifetime), "-a", alphabet]
     arguments += ["-b", f"1/{budget.denominator}", "-c", ",".join(groups)]
+    arguments += rng.choice([[], ["--fractions"]])
     print(arguments)
     report = subprocess.check_output([os.environ["PROGRAM"], *arguments], text=True)
 
