@@ -4,6 +4,7 @@ import ./sounds { Place, Weight }
 pub type Problem =
   | empty_alphabet
   | unreadable
+  | unreadable_confusable
   | repeated(Char)
   | bad_range(first: Char, last: Char)
   | stray_dash
@@ -13,6 +14,7 @@ pub fn Problem.message(self) -> Text {
   match self {
     :empty_alphabet => "the alphabet is empty"
     :unreadable => "the alphabet can't have spaces or control characters"
+    :unreadable_confusable => "a control character can't be confusable"
     :repeated(char) => "the alphabet has {char} twice"
     :bad_range(first, last) => "{first}-{last} isn't a rising range within 0-9, A-Z or a-z"
     :stray_dash => "a dash in the alphabet has to be in a range, or come first or last"
@@ -74,6 +76,7 @@ pub type Confusables { pub readonly groups: List<List<Char>> }
 pub fn Confusables.parse(text: Str) -> Confusables {
   var groups = List<List<Char>>()
   for word in text.replace(",", " ").words() {
+    if word.chars.any(char => char.is_unsafe_to_print()) { fail Problem.unreadable_confusable }
     var group = Set.of(word.char_list())
     if group.keys() is [char] { fail Problem.lone_confusable(char) }
 

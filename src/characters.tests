@@ -36,7 +36,8 @@ test "groups that share a character are merged, even if the alphabet lacks it" {
   expect weights("0QX", "0O,OQ") == [2, 1]
 }
 
-test "a group of one character is refused" {
+test "a group of one character, or with a control character, is refused" {
+  expect Confusables.parse("A\u{1b}") fails :unreadable_confusable
   expect Confusables.parse(each("0,O", "00")) fails :lone_confusable('0')
 }
 

@@ -83,6 +83,10 @@ fn run(options: Options) -> Outcome {
   plan = sizing.plan(given.places(confusables), daily, options.lifetime, budget)
   notation: report.Notation = if options.fractions { :fraction } else { :percentage }
   Console.print(report.text(plan, given, budget, notation).trim_end())
+  for note in report.notes(given, confusables, daily, options.lifetime) {
+    Console.print("\n{note}")
+  }
+
   (some(_), some(advice)) = (plan.given, plan.advice)
     else fail too_large("{plan.day.live.with_noun("live code")} with this template and budget")
   match advice {

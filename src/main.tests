@@ -79,6 +79,22 @@ test "--fractions writes the odds in full" with scenarios {
   })
 }
 
+test "it notes volumes that cover less than a lifetime" with scenarios {
+  with_tool(() => {
+    expect run_command("'###' 5x2 -l 3 -b 1%").stdout.ends_with(
+      "\n\nNote: codes are live for 3 days, but the volumes cover only 2. No codes are counted before or after that.\n"
+    )
+    expect not run_command("'###' 5x3 -l 3 -b 1%").stdout.contains("Note")
+  })
+}
+
+test "it notes confusable characters that are never drawn" with scenarios {
+  with_tool(() => {
+    expect run_command("'l-?#' 5 -l 1 -b 1% -c 0o,1Il").stdout
+      .ends_with("\n\nNote: these are listed as confusable, but are never drawn: o l\n")
+  })
+}
+
 test "volumes can come from a file or from standard input" with scenarios {
   with_tool(() => {
     expected = run_command("'####' 3 9 2 2 -l 3 -b 1%")

@@ -1,8 +1,10 @@
 // Words a plan for the person who asked for it.
 import big { Integer }
 import ./chance { Chance }
+import ./characters { Confusables }
 import ./sizing { Assessment, Plan }
 import ./template { Template }
+import ./volumes { Lifetime, Volumes }
 
 // How the odds are written.
 pub type Notation = percentage | fraction
@@ -60,3 +62,27 @@ fn Notation.write(self, chance: Chance) -> Text {
 
 fn row(label: Str, value: Str) -> Text { "  " + "{label}:".pad_end(18) + "{value}\n" }
 fn with_commas(number: Integer) -> Text { number.decimal().with_commas() }
+
+// Points out input that's valid, but that understates the risk if it's a slip.
+pub fn notes(
+  given: Template,
+  confusables: Confusables,
+  daily: Volumes,
+  lifetime: Lifetime,
+) -> List<Text> {
+  var lines = List<Text>()
+  if daily.size < lifetime {
+    lines.push(
+      "Note: codes are live for {lifetime.with_commas()} days, but the volumes cover only "
+        + "{daily.size.with_commas()}. No codes are counted before or after that."
+    )
+  }
+
+  unused = confusables.groups.flat_map(group => group).filter(char => not given.can_draw(char))
+  if not unused.is_empty() {
+    listed = unused.map(char => "{char}").join(" ")
+    lines.push("Note: these are listed as confusable, but are never drawn: {listed}")
+  }
+
+  lines
+}

@@ -70,6 +70,10 @@ pub fn Template.places(self, confusables: Confusables) -> List<Place> {
   @alphabets().map(alphabet => confusables.merge(alphabet))
 }
 
+pub fn Template.can_draw(self, char: Char) -> Bool {
+  @alphabets().any(alphabet => alphabet.chars.has(char))
+}
+
 fn Template.alphabets(self) -> List<Alphabet> {
   @pieces.filter_map(piece => match piece {
     :fixed(_) => none
