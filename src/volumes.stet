@@ -1,4 +1,6 @@
 // How many codes are issued each day, and how many of them are live at once.
+part proofs/volumes
+
 import ./odds { Live }
 
 // These keep any total within an Int. Exact work ends at far smaller volumes.
@@ -40,14 +42,47 @@ fn is_number(text: Str) -> Bool {
 // The first day is day 1.
 pub data Day { number: Int, live: Live }
 
+// Whether a code that's issued on one day is live on another.
+pub spec fn is_live(issued: Int, day: Int, lifetime: Int) -> Bool {
+  issued <= day < issued + lifetime
+}
+
+// The number of codes that are live on any day, even one after the last that has a volume.
+pub spec fn live_on(day: Int, volumes: [Volume], lifetime: Int) -> Int {
+  claim result >= 0
+
+  last = volumes.last() else return 0
+  earlier = live_on(day, volumes[..volumes.size - 1], lifetime)
+  if is_live(volumes.size, day, lifetime) { earlier + last } else { earlier }
+}
+
 // Returns the first of the days that have the most live codes. One more code never makes a
 // collision less likely, so that's the riskiest day for any template.
 pub fn riskiest_day(volumes: Volumes, lifetime: Lifetime) -> Day {
+  claim 1 <= result.number <= volumes.size
+  claim result.live == live_on(result.number, volumes, lifetime)
+  claim every day: Int { live_on(day, volumes, lifetime) <= result.live }
+  claim every day in 1..result.number { live_on(day, volumes, lifetime) < result.live }
+
+  proof next_day(1, volumes, lifetime)
+  proof none_before_the_start(0, volumes, lifetime)
   var riskiest = Day { number: 1, live: volumes[0] }, live = 0
   for at, volume in volumes {
+    invariant live == live_on(at, volumes, lifetime)
+    invariant 1 <= riskiest.number <= max(at, 1)
+    invariant riskiest.live == live_on(riskiest.number, volumes, lifetime)
+    invariant every day in 1..=at { live_on(day, volumes, lifetime) <= riskiest.live }
+    invariant every day in 1..riskiest.number { live_on(day, volumes, lifetime) < riskiest.live }
+
+    proof next_day(at + 1, volumes, lifetime)
     live += volume
     if at >= lifetime { live -= volumes[at - lifetime] }
     if live > riskiest.live { riskiest = Day { number: at + 1, live } }
+  }
+
+  prove every day: Int { live_on(day, volumes, lifetime) <= riskiest.live } by {
+    none_before_the_start(day, volumes, lifetime)
+    no_more_after_the_end(day, volumes, lifetime)
   }
 
   riskiest

@@ -1,0 +1,28 @@
+// How the number of live codes changes from day to day.
+part of volumes
+
+spec fn issued_on(day: Int, volumes: [Volume]) -> Int {
+  if 1 <= day <= volumes.size { volumes[day - 1] } else { 0 }
+}
+
+proof fn next_day(day: Int, volumes: [Volume], lifetime: Lifetime) {
+  claim live_on(day, volumes, lifetime)
+    == live_on(day - 1, volumes, lifetime)
+      + issued_on(day, volumes)
+      - issued_on(day - lifetime, volumes)
+}
+
+proof fn none_before_the_start(day: Int, volumes: [Volume], lifetime: Lifetime) {
+  claim if day < 1 { live_on(day, volumes, lifetime) == 0 }
+}
+
+proof fn no_more_after_the_end(day: Int, volumes: [Volume], lifetime: Lifetime) {
+  claim if day >= volumes.size {
+    live_on(day, volumes, lifetime) <= live_on(volumes.size, volumes, lifetime)
+  }
+
+  if day > volumes.size {
+    next_day(day, volumes, lifetime)
+    no_more_after_the_end(day - 1, volumes, lifetime)
+  }
+}
