@@ -7,6 +7,10 @@ import system
 pub data Chance { cases: Integer, total: Integer }
   where total.sign() > 0, cases.sign() >= 0, cases.compare(total) <= 0
 
+pub spec fn Chance.equals(self, cases: Int, total: Int) -> Bool {
+  total > 0 and @cases.value() * total == cases * @total.value()
+}
+
 pub fn Chance.of(cases: Int, total: Int) -> Chance {
   require total > 0, 0 <= cases <= total
 
@@ -22,6 +26,8 @@ pub fn Chance.is_one(self) -> Bool { @cases.compare(@total) == 0 }
 pub fn Chance.opposite(self) -> Chance { Chance { cases: @total.sub(@cases), total: @total } }
 
 pub fn Chance.is_at_most(self, limit: Chance) -> Bool {
+  claim result == (@cases.value() * limit.total.value() <= limit.cases.value() * @total.value())
+
   @cases.mul(limit.total).compare(limit.cases.mul(@total)) <= 0
 }
 

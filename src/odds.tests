@@ -1,5 +1,3 @@
-import ./sounds { Place }
-
 fn sounds_of(places: [Place]) -> Sounds {
   var all = Sounds()
   for place in places { all.add_place(place) }

@@ -1,0 +1,212 @@
+// Why the recurrence counts clean draws, and how that count behaves.
+part of odds
+
+// The clean draws that leave out one sound, whose weight is `weight`.
+spec fn draws_avoiding(weights: [Int], weight: Int, live: Int) -> Int {
+  if live <= 0 { return 1 }
+  clean_draws(weights, live) - live * weight * draws_avoiding(weights, weight, live - 1)
+}
+
+// The clean draws of `live + 1` codes whose last code has one of the sounds in `endings`.
+spec fn draws_ending_in(endings: [Int], weights: [Int], live: Int) -> Int {
+  endings.sum(weight => weight * draws_avoiding(weights, weight, live))
+}
+
+spec fn group_total(groups: [Group], avoiding: [Integer], count: Int) -> Int {
+  if count <= 0 or count > groups.size or count > avoiding.size { return 0 }
+  last = groups[count - 1]
+  group_total(groups, avoiding, count - 1)
+    + avoiding[count - 1].value() * (last.weight.value() * last.count.value())
+}
+
+proof fn one_more_sound(others: [Int], last: Int, live: Int) {
+  require live >= 0
+  claim clean_draws(others + [last], live)
+    == clean_draws(others, live) + live * last * clean_draws(others, live - 1)
+}
+
+proof fn avoiding_the_last(others: [Int], last: Int, live: Int) {
+  require live >= 0
+  claim draws_avoiding(others + [last], last, live) == clean_draws(others, live)
+
+  if live > 0 {
+    avoiding_the_last(others, last, live - 1)
+    one_more_sound(others, last, live)
+  }
+}
+
+proof fn avoiding_another(others: [Int], last: Int, weight: Int, live: Int) {
+  require live >= 0
+  claim draws_avoiding(others + [last], weight, live)
+    == draws_avoiding(others, weight, live) + live * last * draws_avoiding(others, weight, live - 1)
+
+  if live > 0 {
+    avoiding_another(others, last, weight, live - 1)
+    one_more_sound(others, last, live)
+  }
+}
+
+proof fn ending_in_others(endings: [Int], others: [Int], last: Int, live: Int) {
+  require live >= 0
+  claim draws_ending_in(endings, others + [last], live)
+    == draws_ending_in(endings, others, live)
+      + live * last * draws_ending_in(endings, others, live - 1)
+
+  if endings.last() is some(weight) {
+    ending_in_others(endings[..endings.size - 1], others, last, live)
+    avoiding_another(others, last, weight, live)
+  }
+}
+
+proof fn longer_draws(weights: [Int], live: Int) {
+  require live >= 0
+  claim draws_ending_in(weights, weights, live) == clean_draws(weights, live + 1)
+
+  if weights.last() is some(last) {
+    others = weights[..weights.size - 1]
+    prove weights == others + [last]
+    longer_draws(others, live)
+    if live > 0 { longer_draws(others, live - 1) }
+    ending_in_others(others, others, last, live)
+    avoiding_the_last(others, last, live)
+    prove draws_ending_in(weights, weights, live)
+      == draws_ending_in(others, weights, live) + last * draws_avoiding(weights, last, live)
+  }
+}
+
+proof fn ending_in_copies(weight: Int, count: Int, weights: [Int], live: Int) {
+  require count >= 0
+  claim draws_ending_in(copies(weight, count), weights, live)
+    == draws_avoiding(weights, weight, live) * (weight * count)
+
+  if count > 0 { ending_in_copies(weight, count - 1, weights, live) }
+}
+
+proof fn ending_in_groups(
+  weights: [Int],
+  groups: [Group],
+  avoiding: [Integer],
+  live: Int,
+  count: Int,
+) {
+  require 0 <= count <= groups.size, avoiding.size == groups.size
+  require every i in 0..groups.size {
+    avoiding[i].value() == draws_avoiding(weights, groups[i].weight.value(), live)
+  }
+
+  claim group_total(groups, avoiding, count)
+    == draws_ending_in(ungrouped(groups[..count]), weights, live)
+
+  if count > 0 {
+    last = groups[count - 1]
+    ending_in_groups(weights, groups, avoiding, live, count - 1)
+    ending_in_copies(last.weight.value(), last.count.value(), weights, live)
+    prove ungrouped(groups[..count])
+      == ungrouped(groups[..count - 1]) + copies(last.weight.value(), last.count.value())
+  }
+}
+
+proof fn longer_draws_by_group(weights: [Int], groups: [Group], avoiding: [Integer], live: Int) {
+  require live >= 0, is_permutation(ungrouped(groups), weights), avoiding.size == groups.size
+  require every i in 0..groups.size {
+    avoiding[i].value() == draws_avoiding(weights, groups[i].weight.value(), live)
+  }
+
+  claim group_total(groups, avoiding, groups.size) == clean_draws(weights, live + 1)
+
+  ending_in_groups(weights, groups, avoiding, live, groups.size)
+  permutation_sum(
+    ungrouped(groups),
+    weights,
+    weight => weight * draws_avoiding(weights, weight, live),
+  )
+  longer_draws(weights, live)
+}
+
+spec fn are_positive(weights: [Int]) -> Bool {
+  every weight in weights { weight >= 1 }
+}
+
+proof fn products_are_positive(weights: [Int], place: [Weight]) {
+  require are_positive(weights)
+  claim are_positive(sounds.products(weights, place))
+  claim sounds.products(weights, place).size >= if place.size > 0 { weights.size } else { 0 }
+
+  if place.size > 0 { products_are_positive(weights, place[..place.size - 1]) }
+}
+
+proof fn weights_are_positive(places: [Place]) {
+  claim are_positive(weights_of(places))
+  claim weights_of(places).size >= 1 and weights_of(places).sum() >= 1
+
+  if places.last() is some(last) {
+    weights_are_positive(places[..places.size - 1])
+    products_are_positive(weights_of(places[..places.size - 1]), last)
+  }
+}
+
+proof fn clean_until_outnumbered(weights: [Int], live: Int) {
+  require are_positive(weights)
+  claim if live <= weights.size {
+    clean_draws(weights, live) > 0
+  } else {
+    clean_draws(weights, live) == 0
+  }
+
+  if weights.size > 0 and live > 0 {
+    clean_until_outnumbered(weights[..weights.size - 1], live)
+    clean_until_outnumbered(weights[..weights.size - 1], live - 1)
+  }
+}
+
+// The last code of a clean draw can't be any of the earlier ones.
+proof fn one_more_code(weights: [Int], live: Int) {
+  require are_positive(weights), live >= 0
+  claim clean_draws(weights, live + 1) <= (weights.sum() - live) * clean_draws(weights, live)
+
+  if weights.last() is some(last) {
+    others = weights[..weights.size - 1]
+    one_more_code(others, live)
+    if live > 0 { one_more_code(others, live - 1) }
+    clean_until_outnumbered(others, live - 1)
+    growth_step(
+      clean_draws(others, live - 1),
+      clean_draws(others, live),
+      clean_draws(others, live + 1),
+      others.sum(),
+      last,
+      live,
+    )
+  }
+}
+
+proof fn growth_step(shorter: Int, same: Int, longer: Int, total: Int, last: Int, live: Int) {
+  require shorter >= 0, last >= 1, live >= 0
+  require longer <= (total - live) * same, live == 0 or same <= (total - live + 1) * shorter
+  claim longer + (live + 1) * last * same <= (total + last - live) * (same + live * last * shorter)
+
+  if live > 0 {
+    prove same <= (total + last - live) * shorter
+    prove (live * last) * same <= (live * last) * ((total + last - live) * shorter)
+  }
+}
+
+proof fn one_code_is_clean(weights: [Int]) { claim clean_draws(weights, 1) == weights.sum() }
+
+proof fn collides_from_two(weights: [Int], live: Int) {
+  require are_positive(weights), weights.sum() >= 1, live >= 0
+  claim if live < 2 {
+    clean_draws(weights, live) == all_draws(weights, live)
+  } else {
+    clean_draws(weights, live) < all_draws(weights, live)
+  }
+
+  one_code_is_clean(weights)
+  if live >= 2 {
+    collides_from_two(weights, live - 1)
+    one_more_code(weights, live - 1)
+    clean_until_outnumbered(weights, live - 1)
+    prove clean_draws(weights, live - 1) * weights.sum()
+      <= all_draws(weights, live - 1) * weights.sum()
+  }
+}
