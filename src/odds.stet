@@ -3,7 +3,7 @@ part proofs/odds
 
 import big { Integer }
 import ./chance { Chance }
-import ./sounds { Group, Place, Sounds, Weight, copies, ungrouped, weights_of }
+import ./sounds { Group, Place, Sounds, Weight, copies, scaled, ungrouped, weights_of }
 
 pub type Live = Int where it >= 0
 
@@ -38,6 +38,13 @@ pub spec fn Odds.are_exact(self, weights: [Int], live: Int) -> Bool {
     } else {
       @retry.equals(clean_until_last - clean, clean_until_last)
     }
+}
+
+// Whether the chance that two of `live` codes sound alike is at most `limit`.
+pub spec fn is_within(places: [Place], live: Int, limit: Chance) -> Bool {
+  all = all_draws(weights_of(places), live)
+  colliding = all - clean_draws(weights_of(places), live)
+  colliding * limit.total.value() <= limit.cases.value() * all
 }
 
 pub fn of(sounds: Sounds, live: Live) -> Odds {

@@ -33,10 +33,10 @@ fn verdict(plan: Plan, given: Template, budget: Chance, notation: Notation) -> T
 fn advice(plan: Plan, given: Template, notation: Notation) -> Text {
   answer = plan.advice else return "The shortest length is too large a job to work out exactly.\n"
   match answer {
-    :shortest(found) if found.length == given.random_length() =>
+    :shortest(found) if found.length() == given.random_length() =>
       "That's also the shortest length within the budget.\n"
     :shortest(found) => "This is the shortest length within the budget.\n"
-      + details(given.resized(found.length), found, notation)
+      + details(given.resized(found.length()), found, notation)
     :zero_budget => "No length is within a budget of 0, since two codes may always be the same.\n"
     :single_sound =>
       "No length is within the budget, since the last random character has only one sound.\n"
@@ -44,7 +44,7 @@ fn advice(plan: Plan, given: Template, notation: Notation) -> Text {
 }
 
 fn details(shown: Template, assessment: Assessment, notation: Notation) -> Text {
-  length = "{shown.length().with_noun("character")}, {assessment.length.with_commas()} random"
+  length = "{shown.length().with_noun("character")}, {assessment.length().with_commas()} random"
   row("Template", shown.text())
     + row("Length", length)
     + row("Possible codes", with_commas(assessment.sounds.code_count))

@@ -1,15 +1,31 @@
 // Assesses a template on its riskiest day, and finds the shortest length within a budget.
+part proofs/sizing
+
 import ./chance { Chance }
-import ./odds { Live, Odds }
-import ./sounds { Place, Sounds }
-import ./volumes { Day, Lifetime, Volumes }
+import ./odds { Live, Odds, is_within }
+import ./sounds { Place, Sounds, weights_of }
+import ./volumes { Day, Lifetime, Volumes, live_on }
 import ./work { Allowance }
 
-// A template's random places. Longer versions of it repeat the last one.
+// A template's random places.
 pub type Places = List<Place> where it.size > 0
 
-// How a template with `length` random places does on the riskiest day.
-pub data Assessment { length: Int, sounds: Sounds, odds: Odds }
+// A shorter template has the first places, and a longer one repeats the last.
+pub spec fn resized(places: Places, length: Int) -> [Place] {
+  claim result.size == max(length, 0)
+
+  if length <= 0 { return [] }
+  resized(places, length - 1) + [places[min(length, places.size) - 1]]
+}
+
+// How a template does on the riskiest day.
+pub data Assessment { sounds: Sounds, odds: Odds }
+
+pub fn Assessment.length(self) -> Int { @sounds.places.size }
+
+pub spec fn Assessment.is_exact(self, places: [Place], live: Int) -> Bool {
+  @sounds.places == places and @odds.are_exact(weights_of(places), live)
+}
 
 pub type Advice =
   | shortest(Assessment)
@@ -18,6 +34,11 @@ pub type Advice =
 
 // The parts that are too large for exact work are none.
 pub data Plan { day: Day, given: Assessment?, advice: Advice? }
+
+// Whether every length from 1 to `longest` is over the budget.
+pub spec fn none_within(places: Places, longest: Int, live: Int, budget: Chance) -> Bool {
+  every length in 1..=longest { not is_within(resized(places, length), live, budget) }
+}
 
 // The search and the given template each get the whole allowance, so that either can be answered
 // without the other.
@@ -28,34 +49,101 @@ pub fn plan(
   budget: Chance,
   allowance: Allowance = Allowance {},
 ) -> Plan {
+  claim result.day.live == live_on(result.day.number, daily, lifetime)
+
+  // The given template's odds are exact, and no day is riskier than the one that's reported.
+  claim if result.given is some(given) { given.is_exact(places, result.day.live) }
+  claim if result.given is some(given) {
+    every day: Int {
+      is_within(places, live_on(day, daily, lifetime), given.odds.collision)
+    }
+  }
+
+  // The recommended length meets the budget on every day, and no shorter one does.
+  claim if result.advice is some(:shortest(found)) {
+    found.length() >= 1 and found.is_exact(resized(places, found.length()), result.day.live)
+  }
+
+  claim if result.advice is some(:shortest(found)) {
+    every day: Int {
+      is_within(found.sounds.places, live_on(day, daily, lifetime), budget)
+    }
+  }
+
+  claim if result.advice is some(:shortest(found)) {
+    none_within(places, found.length() - 1, result.day.live, budget)
+  }
+
+  // It only says that no length will do if that's so.
+  claim if result.advice is some(:zero_budget | :single_sound) {
+    every length: Int { none_within(places, length, result.day.live, budget) }
+  }
+
   day = volumes.riskiest_day(daily, lifetime)
   advice: Advice? = advise(places, day.live, budget, allowance) catch work.TooLarge(_) { none }
-  if advice is some(:shortest(found)) and found.length == places.size {
-    return Plan { day, given: found, advice }
+  if advice is some(:shortest(found)) {
+    proof within_on_every_day(found.sounds.places, daily, lifetime, day.live, budget)
+    if found.length() == places.size {
+      proof resized_to_fit(places, places.size)
+      proof no_day_is_riskier(found, daily, lifetime, day.live)
+      return Plan { day, given: found, advice }
+    }
   }
 
   given: Assessment? = assess(places, day.live, allowance) catch work.TooLarge(_) { none }
+  proof if given is some(assessment) { no_day_is_riskier(assessment, daily, lifetime, day.live) }
   Plan { day, given, advice }
 }
 
 fn assess(places: Places, live: Live, allowed: Allowance) -> Assessment {
+  claim if succeeds { result.is_exact(places, live) }
+
   var heard = Sounds(), allowance = allowed
-  for place in places {
+  for at, place in places {
+    invariant heard.places == places[..at]
+
     allowance.spend(work.of_adding(heard, place))
     heard.add_place(place)
   }
 
   allowance.check(work.of_odds(heard, live))
-  Assessment { length: places.size, sounds: heard, odds: odds.of(heard, live) }
+  Assessment { sounds: heard, odds: odds.of(heard, live) }
 }
 
 fn advise(places: Places, live: Live, budget: Chance, allowed: Allowance) -> Advice {
-  if budget.is_zero() and live >= 2 { return :zero_budget }
+  claim if succeeds and result is :shortest(found) {
+    found.length() >= 1
+      and found.is_exact(resized(places, found.length()), live)
+      and is_within(found.sounds.places, live, budget)
+      and none_within(places, found.length() - 1, live, budget)
+  }
+
+  claim if succeeds and result is not :shortest(_) {
+    every length: Int { none_within(places, length, live, budget) }
+  }
+
+  if budget.is_zero() and live >= 2 {
+    prove every longest: Int { none_within(places, longest, live, budget) } by {
+      zero_is_out_of_reach(places, longest, live, budget)
+    }
+
+    return :zero_budget
+  }
 
   var heard = Sounds(), allowance = allowed, length = 0
   loop {
+    invariant length >= 0 and heard.places == resized(places, length)
+    invariant none_within(places, length, live, budget)
+
     place = places[min(length, places.size - 1)]
-    if length >= places.size and place.size == 1 { return :single_sound }
+    if length >= places.size and place.size == 1 {
+      prove every longest: Int { none_within(places, longest, live, budget) } by {
+        repeating_never_helps(places, longest, live, budget)
+      }
+
+      return :single_sound
+    }
+
     allowance.spend(work.of_adding(heard, place))
     heard.add_place(place)
     length += 1
@@ -63,13 +151,21 @@ fn advise(places: Places, live: Live, budget: Chance, allowed: Allowance) -> Adv
     // Longer codes only take more work, so there's no use in going on past one that's too large.
     allowance.check(work.of_odds(heard, live))
     if odds_within(heard, live, budget, edit allowance) is some(found) {
-      return :shortest(Assessment { length, sounds: heard, odds: found })
+      return :shortest(Assessment { sounds: heard, odds: found })
     }
   }
 }
 
 // Returns the odds, or none if the collision chance is over the budget.
 fn odds_within(heard: Sounds, live: Live, budget: Chance, edit allowance: Allowance) -> Odds? {
+  claim if succeeds {
+    (result is not none) == is_within(heard.places, live, budget)
+  }
+
+  claim if succeeds and result is some(found) { found.are_exact(weights_of(heard.places), live) }
+
+  proof odds.fewer_codes_are_safer(heard.places, live / 3, live, budget)
+
   // A third of the codes take a ninth of the work, and are enough to rule out most lengths.
   if live >= 3 and not heard.are_outnumbered_by(live) {
     _ = try odds_within(heard, live / 3, budget, edit allowance)
@@ -77,5 +173,6 @@ fn odds_within(heard: Sounds, live: Live, budget: Chance, edit allowance: Allowa
 
   allowance.spend(work.of_odds(heard, live))
   found = odds.of(heard, live)
+  proof odds.comparing_is_exact(found, heard.places, live, budget)
   if found.collision.is_at_most(budget) { found } else { none }
 }

@@ -2,7 +2,7 @@ const digit: Place = List.filled(10, 1)
 
 fn advised(places: Places, live: Live, budget: Chance) -> Text {
   match plan(places, [live], 1, budget).advice {
-    some(:shortest(found)) => "{found.length}"
+    some(:shortest(found)) => "{found.length()}"
     some(:zero_budget) => "zero budget"
     some(:single_sound) => "single sound"
     none => "too large"
@@ -17,7 +17,7 @@ test "a chance that equals the budget is within it" {
 test "a template that's longer than it needs to be is shortened" {
   result = plan(List.filled(8, digit), [2], 1, Chance.of(1, 100))
   expect result.given?.odds.collision.fraction_text() == "1/100000000"
-  expect result.advice is some(:shortest(Assessment { length: 2, .. }))
+  expect result.advice is some(:shortest(found)) and found.length() == 2
 }
 
 test "confusable characters call for a longer code" {
@@ -51,7 +51,7 @@ test "outnumbered sounds take no work, however large the volume" {
 test "a template that's too long to assess still gets advice" {
   result = plan(List.filled(1000, digit), [2], 1, Chance.of(1, 100), Allowance { left: 1e4 })
   expect result.given is none
-  expect result.advice is some(:shortest(Assessment { length: 2, .. }))
+  expect result.advice is some(:shortest(found)) and found.length() == 2
 }
 
 test "a long search is refused, even if each length takes little work" {

@@ -210,3 +210,108 @@ proof fn collides_from_two(weights: [Int], live: Int) {
       <= all_draws(weights, live - 1) * weights.sum()
   }
 }
+
+// Two equal fractions are on the same side of a third.
+proof fn same_side(a: Int, b: Int, c: Int, d: Int, cases: Int, total: Int) {
+  require b > 0, d > 0, a * d == c * b
+  claim (a * total <= cases * b) == (c * total <= cases * d)
+  prove (a * total - cases * b) * d == (c * total - cases * d) * b
+}
+
+pub proof fn comparing_is_exact(found: Odds, places: [Place], live: Int, limit: Chance) {
+  require found.are_exact(weights_of(places), live)
+  claim is_within(places, live, limit)
+    == (found.collision.cases.value() * limit.total.value()
+      <= limit.cases.value() * found.collision.total.value())
+
+  all = all_draws(weights_of(places), live)
+  same_side(
+    found.collision.cases.value(),
+    found.collision.total.value(),
+    all - clean_draws(weights_of(places), live),
+    all,
+    limit.cases.value(),
+    limit.total.value(),
+  )
+}
+
+proof fn safer_step(all: Int, clean: Int, longer: Int, codes: Int, cases: Int, total: Int) {
+  require codes >= 1, total > 0, longer <= codes * clean
+  require (codes * all - longer) * total <= cases * (codes * all)
+  claim (all - clean) * total <= cases * all
+  prove longer * total <= (codes * clean) * total
+  prove codes * ((all - clean) * total - cases * all) <= 0
+}
+
+pub proof fn fewer_codes_are_safer(places: [Place], fewer: Int, live: Int, limit: Chance) {
+  require 0 <= fewer <= live
+  claim if is_within(places, live, limit) { is_within(places, fewer, limit) }
+
+  if fewer < live and is_within(places, live, limit) {
+    weights = weights_of(places)
+    weights_are_positive(places)
+    one_more_code(weights, live - 1)
+    clean_until_outnumbered(weights, live - 1)
+    safer_step(
+      all_draws(weights, live - 1),
+      clean_draws(weights, live - 1),
+      clean_draws(weights, live),
+      weights.sum(),
+      limit.cases.value(),
+      limit.total.value(),
+    )
+    fewer_codes_are_safer(places, fewer, live - 1, limit)
+  }
+}
+
+pub proof fn two_codes_may_collide(places: [Place], live: Int, limit: Chance) {
+  require live >= 2, limit.cases.value() == 0
+  claim not is_within(places, live, limit)
+
+  weights_are_positive(places)
+  collides_from_two(weights_of(places), live)
+}
+
+proof fn scaled_draws(weights: [Int], factor: Int, live: Int) {
+  require live >= 0
+  claim clean_draws(scaled(weights, factor), live)
+    == big.power(factor, live) * clean_draws(weights, live)
+
+  if live > 0 and weights.last() is some(last) {
+    others = weights[..weights.size - 1]
+    scaled_draws(others, factor, live)
+    scaled_draws(others, factor, live - 1)
+    prove scaled(weights, factor) == scaled(others, factor) + [last * factor]
+    one_more_sound(scaled(others, factor), last * factor, live)
+  }
+}
+
+proof fn power_of_product(a: Int, b: Int, n: Int) {
+  claim big.power(a * b, n) == big.power(a, n) * big.power(b, n)
+
+  if n > 0 { power_of_product(a, b, n - 1) }
+}
+
+pub proof fn single_sound_adds_nothing(places: [Place], place: Place, live: Int, limit: Chance) {
+  require place.size == 1, live >= 0
+  claim is_within(places + [place], live, limit) == is_within(places, live, limit)
+
+  weights = weights_of(places)
+  longer = weights_of(places + [place])
+  prove longer == scaled(weights, place[0])
+  weights_are_positive(places)
+  weights_are_positive(places + [place])
+  sounds.scaled_total(weights, place[0])
+  scaled_draws(weights, place[0], live)
+  power_of_product(weights.sum(), place[0], live)
+  all = all_draws(weights, live)
+  all_longer = all_draws(longer, live)
+  same_side(
+    all - clean_draws(weights, live),
+    all,
+    all_longer - clean_draws(longer, live),
+    all_longer,
+    limit.cases.value(),
+    limit.total.value(),
+  )
+}

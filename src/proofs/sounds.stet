@@ -11,7 +11,7 @@ proof fn products_totals(weights: [Int], place: [Weight]) {
   }
 }
 
-proof fn scaled_total(weights: [Int], factor: Int) {
+pub proof fn scaled_total(weights: [Int], factor: Int) {
   claim scaled(weights, factor).sum() == weights.sum() * factor
 }
 

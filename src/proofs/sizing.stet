@@ -1,0 +1,57 @@
+// Why the riskiest day speaks for every day, and why a search may stop.
+part of sizing
+
+proof fn resized_to_fit(places: Places, length: Int) {
+  require 0 <= length <= places.size
+  claim resized(places, length) == places[..length]
+}
+
+proof fn within_on_every_day(
+  places: [Place],
+  daily: Volumes,
+  lifetime: Int,
+  most: Int,
+  limit: Chance,
+) {
+  require every day: Int { live_on(day, daily, lifetime) <= most }
+  require is_within(places, most, limit)
+  claim every day: Int { is_within(places, live_on(day, daily, lifetime), limit) } by {
+    odds.fewer_codes_are_safer(places, live_on(day, daily, lifetime), most, limit)
+  }
+}
+
+proof fn no_day_is_riskier(found: Assessment, daily: Volumes, lifetime: Int, most: Int) {
+  require every day: Int { live_on(day, daily, lifetime) <= most }
+  require found.odds.are_exact(weights_of(found.sounds.places), most)
+  claim every day: Int {
+    is_within(found.sounds.places, live_on(day, daily, lifetime), found.odds.collision)
+  }
+
+  odds.comparing_is_exact(found.odds, found.sounds.places, most, found.odds.collision)
+  within_on_every_day(found.sounds.places, daily, lifetime, most, found.odds.collision)
+}
+
+proof fn zero_is_out_of_reach(places: Places, longest: Int, live: Int, budget: Chance) {
+  require live >= 2, budget.cases.value() == 0
+  claim none_within(places, longest, live, budget)
+  prove every length in 1..=longest { not is_within(resized(places, length), live, budget) } by {
+    odds.two_codes_may_collide(resized(places, length), live, budget)
+  }
+}
+
+proof fn repeating_never_helps(places: Places, longest: Int, live: Int, budget: Chance) {
+  require live >= 0,
+    places[places.size - 1].size == 1,
+    none_within(places, places.size, live, budget)
+  claim none_within(places, longest, live, budget)
+
+  if longest > places.size {
+    repeating_never_helps(places, longest - 1, live, budget)
+    odds.single_sound_adds_nothing(
+      resized(places, longest - 1),
+      places[places.size - 1],
+      live,
+      budget,
+    )
+  }
+}
