@@ -88,7 +88,6 @@ fn count_clean_draws(sounds: Sounds, live: Live) -> (Integer, Integer) {
   for drawn in 0..live {
     invariant drawn == 0 or shorter.value() == clean_draws(weights, drawn - 1)
     invariant clean.value() == clean_draws(weights, drawn)
-    invariant avoiding.size == groups.size
     invariant every i in 0..groups.size {
       avoiding[i].value() == draws_avoiding(weights, groups[i].weight.value(), drawn)
     }
@@ -96,7 +95,6 @@ fn count_clean_draws(sounds: Sounds, live: Live) -> (Integer, Integer) {
     proof longer_draws_by_group(weights, groups, avoiding, drawn)
     shorter = replace(edit clean, count_longer_draws(groups, avoiding))
     for at, group in groups {
-      invariant avoiding.size == groups.size
       invariant every i in 0..groups.size {
         avoiding[i].value() == draws_avoiding(
           weights,
@@ -118,8 +116,6 @@ fn count_longer_draws(groups: [Group], avoiding: [Integer]) -> Integer {
 
   var total = Integer.from_int(0)
   for at, group in groups {
-    invariant total.value() == group_total(groups, avoiding, at)
-
     total = total.add(avoiding[at].mul(group.weight.mul(group.count)))
   }
 

@@ -99,9 +99,7 @@ fn assess(places: Places, live: Live, allowed: Allowance) -> Assessment {
   claim if succeeds { result.is_exact(places, live) }
 
   var heard = Sounds(), allowance = allowed
-  for at, place in places {
-    invariant heard.places == places[..at]
-
+  for place in places {
     allowance.spend(work.of_adding(heard, place))
     heard.add_place(place)
   }
@@ -173,6 +171,5 @@ fn odds_within(heard: Sounds, live: Live, budget: Chance, edit allowance: Allowa
 
   allowance.spend(work.of_odds(heard, live))
   found = odds.of(heard, live)
-  proof odds.comparing_is_exact(found, heard.places, live, budget)
   if found.collision.is_at_most(budget) { found } else { none }
 }

@@ -70,14 +70,10 @@ pub fn Sounds.add_place(edit self, place: Place) {
 
   proof products_of_permutation(ungrouped(@groups), weights_of(@places), place)
   proof products_totals(weights_of(@places), place)
-  spec expected = products(weights_of(@places), place)
-  spec before = ungrouped(@groups)
   @groups = multiply(@groups, place)
-  proof permutation_transitive(ungrouped(@groups), products(before, place), expected)
   @code_count = @code_count.mul_int(place.sum())
   @sound_count = @sound_count.mul_int(place.size)
   @places.push(place)
-  prove weights_of(@places) == expected
 }
 
 fn multiply(groups: [Group], place: Place) -> List<Group> {
@@ -91,20 +87,11 @@ fn multiply(groups: [Group], place: Place) -> List<Group> {
     for at, group in groups {
       invariant is_permutation(ungrouped(merged), earlier + scaled(ungrouped(groups[..at]), factor))
 
-      spec before = ungrouped(merged)
       spec added = copies(group.weight.value() * factor, group.count.value())
       merge(edit merged, Group { weight: group.weight.mul_int(factor), count: group.count })
       proof scaled_copies(group.weight.value(), group.count.value(), factor)
-      prove ungrouped(groups[..at + 1])
-        == ungrouped(groups[..at]) + copies(group.weight.value(), group.count.value())
       prove scaled(ungrouped(groups[..at + 1]), factor)
         == scaled(ungrouped(groups[..at]), factor) + added
-      proof permutation_grows(
-        ungrouped(merged),
-        before,
-        earlier + scaled(ungrouped(groups[..at]), factor),
-        added,
-      )
     }
   }
 

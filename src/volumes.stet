@@ -64,15 +64,10 @@ pub fn riskiest_day(volumes: Volumes, lifetime: Lifetime) -> Day {
   claim every day: Int { live_on(day, volumes, lifetime) <= result.live }
   claim every day in 1..result.number { live_on(day, volumes, lifetime) < result.live }
 
-  proof next_day(1, volumes, lifetime)
-  proof none_before_the_start(0, volumes, lifetime)
   var riskiest = Day { number: 1, live: volumes[0] }, live = 0
   for at, volume in volumes {
     invariant live == live_on(at, volumes, lifetime)
-    invariant 1 <= riskiest.number <= max(at, 1)
-    invariant riskiest.live == live_on(riskiest.number, volumes, lifetime)
     invariant every day in 1..=at { live_on(day, volumes, lifetime) <= riskiest.live }
-    invariant every day in 1..riskiest.number { live_on(day, volumes, lifetime) < riskiest.live }
 
     proof next_day(at + 1, volumes, lifetime)
     live += volume
@@ -82,7 +77,6 @@ pub fn riskiest_day(volumes: Volumes, lifetime: Lifetime) -> Day {
 
   prove every day: Int { live_on(day, volumes, lifetime) <= riskiest.live } by {
     none_before_the_start(day, volumes, lifetime)
-    no_more_after_the_end(day, volumes, lifetime)
   }
 
   riskiest

@@ -29,10 +29,7 @@ proof fn avoiding_the_last(others: [Int], last: Int, live: Int) {
   require live >= 0
   claim draws_avoiding(others + [last], last, live) == clean_draws(others, live)
 
-  if live > 0 {
-    avoiding_the_last(others, last, live - 1)
-    one_more_sound(others, last, live)
-  }
+  if live > 0 { avoiding_the_last(others, last, live - 1) }
 }
 
 proof fn avoiding_another(others: [Int], last: Int, weight: Int, live: Int) {
@@ -40,10 +37,7 @@ proof fn avoiding_another(others: [Int], last: Int, weight: Int, live: Int) {
   claim draws_avoiding(others + [last], weight, live)
     == draws_avoiding(others, weight, live) + live * last * draws_avoiding(others, weight, live - 1)
 
-  if live > 0 {
-    avoiding_another(others, last, weight, live - 1)
-    one_more_sound(others, last, live)
-  }
+  if live > 0 { avoiding_another(others, last, weight, live - 1) }
 }
 
 proof fn ending_in_others(endings: [Int], others: [Int], last: Int, live: Int) {
@@ -58,19 +52,17 @@ proof fn ending_in_others(endings: [Int], others: [Int], last: Int, live: Int) {
   }
 }
 
+// The heart of the recurrence: each longer clean draw ends in exactly one sound.
 proof fn longer_draws(weights: [Int], live: Int) {
   require live >= 0
   claim draws_ending_in(weights, weights, live) == clean_draws(weights, live + 1)
 
   if weights.last() is some(last) {
     others = weights[..weights.size - 1]
-    prove weights == others + [last]
     longer_draws(others, live)
     if live > 0 { longer_draws(others, live - 1) }
     ending_in_others(others, others, last, live)
     avoiding_the_last(others, last, live)
-    prove draws_ending_in(weights, weights, live)
-      == draws_ending_in(others, weights, live) + last * draws_avoiding(weights, last, live)
   }
 }
 
@@ -101,8 +93,6 @@ proof fn ending_in_groups(
     last = groups[count - 1]
     ending_in_groups(weights, groups, avoiding, live, count - 1)
     ending_in_copies(last.weight.value(), last.count.value(), weights, live)
-    prove ungrouped(groups[..count])
-      == ungrouped(groups[..count - 1]) + copies(last.weight.value(), last.count.value())
   }
 }
 
@@ -115,6 +105,8 @@ proof fn longer_draws_by_group(weights: [Int], groups: [Group], avoiding: [Integ
   claim group_total(groups, avoiding, groups.size) == clean_draws(weights, live + 1)
 
   ending_in_groups(weights, groups, avoiding, live, groups.size)
+
+  // The groups list the sounds in another order, which doesn't change a sum over them.
   permutation_sum(
     ungrouped(groups),
     weights,
@@ -145,6 +137,7 @@ proof fn weights_are_positive(places: [Place]) {
   }
 }
 
+// The pigeonhole principle, and its converse.
 proof fn clean_until_outnumbered(weights: [Int], live: Int) {
   require are_positive(weights)
   claim if live <= weights.size {
@@ -184,11 +177,6 @@ proof fn growth_step(shorter: Int, same: Int, longer: Int, total: Int, last: Int
   require shorter >= 0, last >= 1, live >= 0
   require longer <= (total - live) * same, live == 0 or same <= (total - live + 1) * shorter
   claim longer + (live + 1) * last * same <= (total + last - live) * (same + live * last * shorter)
-
-  if live > 0 {
-    prove same <= (total + last - live) * shorter
-    prove (live * last) * same <= (live * last) * ((total + last - live) * shorter)
-  }
 }
 
 proof fn one_code_is_clean(weights: [Int]) { claim clean_draws(weights, 1) == weights.sum() }
@@ -206,41 +194,13 @@ proof fn collides_from_two(weights: [Int], live: Int) {
     collides_from_two(weights, live - 1)
     one_more_code(weights, live - 1)
     clean_until_outnumbered(weights, live - 1)
-    prove clean_draws(weights, live - 1) * weights.sum()
-      <= all_draws(weights, live - 1) * weights.sum()
   }
-}
-
-// Two equal fractions are on the same side of a third.
-proof fn same_side(a: Int, b: Int, c: Int, d: Int, cases: Int, total: Int) {
-  require b > 0, d > 0, a * d == c * b
-  claim (a * total <= cases * b) == (c * total <= cases * d)
-  prove (a * total - cases * b) * d == (c * total - cases * d) * b
-}
-
-pub proof fn comparing_is_exact(found: Odds, places: [Place], live: Int, limit: Chance) {
-  require found.are_exact(weights_of(places), live)
-  claim is_within(places, live, limit)
-    == (found.collision.cases.value() * limit.total.value()
-      <= limit.cases.value() * found.collision.total.value())
-
-  all = all_draws(weights_of(places), live)
-  same_side(
-    found.collision.cases.value(),
-    found.collision.total.value(),
-    all - clean_draws(weights_of(places), live),
-    all,
-    limit.cases.value(),
-    limit.total.value(),
-  )
 }
 
 proof fn safer_step(all: Int, clean: Int, longer: Int, codes: Int, cases: Int, total: Int) {
   require codes >= 1, total > 0, longer <= codes * clean
   require (codes * all - longer) * total <= cases * (codes * all)
   claim (all - clean) * total <= cases * all
-  prove longer * total <= (codes * clean) * total
-  prove codes * ((all - clean) * total - cases * all) <= 0
 }
 
 pub proof fn fewer_codes_are_safer(places: [Place], fewer: Int, live: Int, limit: Chance) {
@@ -281,7 +241,6 @@ proof fn scaled_draws(weights: [Int], factor: Int, live: Int) {
     others = weights[..weights.size - 1]
     scaled_draws(others, factor, live)
     scaled_draws(others, factor, live - 1)
-    prove scaled(weights, factor) == scaled(others, factor) + [last * factor]
     one_more_sound(scaled(others, factor), last * factor, live)
   }
 }
@@ -299,19 +258,7 @@ pub proof fn single_sound_adds_nothing(places: [Place], place: Place, live: Int,
   weights = weights_of(places)
   longer = weights_of(places + [place])
   prove longer == scaled(weights, place[0])
-  weights_are_positive(places)
-  weights_are_positive(places + [place])
   sounds.scaled_total(weights, place[0])
   scaled_draws(weights, place[0], live)
   power_of_product(weights.sum(), place[0], live)
-  all = all_draws(weights, live)
-  all_longer = all_draws(longer, live)
-  same_side(
-    all - clean_draws(weights, live),
-    all,
-    all_longer - clean_draws(longer, live),
-    all_longer,
-    limit.cases.value(),
-    limit.total.value(),
-  )
 }

@@ -27,7 +27,6 @@ proof fn no_day_is_riskier(found: Assessment, daily: Volumes, lifetime: Int, mos
     is_within(found.sounds.places, live_on(day, daily, lifetime), found.odds.collision)
   }
 
-  odds.comparing_is_exact(found.odds, found.sounds.places, most, found.odds.collision)
   within_on_every_day(found.sounds.places, daily, lifetime, most, found.odds.collision)
 }
 

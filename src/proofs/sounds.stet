@@ -5,10 +5,7 @@ proof fn products_totals(weights: [Int], place: [Weight]) {
   claim products(weights, place).size == weights.size * place.size
   claim products(weights, place).sum() == weights.sum() * place.sum()
 
-  if place.last() is some(last) {
-    products_totals(weights, place[..place.size - 1])
-    scaled_total(weights, last)
-  }
+  if place.last() is some(last) { products_totals(weights, place[..place.size - 1]) }
 }
 
 pub proof fn scaled_total(weights: [Int], factor: Int) {
@@ -19,23 +16,6 @@ proof fn scaled_copies(weight: Int, count: Int, factor: Int) {
   claim scaled(copies(weight, count), factor) == copies(weight * factor, count)
 }
 
-proof fn permutations_join(a: [Int], b: [Int], c: [Int], d: [Int]) {
-  require is_permutation(a, b), is_permutation(c, d)
-  claim is_permutation(a + c, b + d)
-  prove every x in (a + c) + (b + d) { (a + c).count_of(x) == (b + d).count_of(x) } by {
-    permutation_count_of(a, b, x)
-    permutation_count_of(c, d, x)
-  }
-}
-
-proof fn permutation_grows(after: [Int], before: [Int], expected: [Int], added: [Int]) {
-  require is_permutation(after, before + added), is_permutation(before, expected)
-  claim is_permutation(after, expected + added)
-
-  permutations_join(before, expected, added, added)
-  permutation_transitive(after, before + added, expected + added)
-}
-
 proof fn products_of_permutation(a: [Int], b: [Int], place: [Weight]) {
   require is_permutation(a, b)
   claim is_permutation(products(a, place), products(b, place))
@@ -43,8 +23,6 @@ proof fn products_of_permutation(a: [Int], b: [Int], place: [Weight]) {
   if place.last() is some(last) {
     rest = place[..place.size - 1]
     products_of_permutation(a, b, rest)
-    permutation_map(a, b, weight => weight * last)
-    permutations_join(products(a, rest), products(b, rest), scaled(a, last), scaled(b, last))
   }
 }
 

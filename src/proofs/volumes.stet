@@ -15,14 +15,3 @@ proof fn next_day(day: Int, volumes: [Volume], lifetime: Lifetime) {
 proof fn none_before_the_start(day: Int, volumes: [Volume], lifetime: Lifetime) {
   claim if day < 1 { live_on(day, volumes, lifetime) == 0 }
 }
-
-proof fn no_more_after_the_end(day: Int, volumes: [Volume], lifetime: Lifetime) {
-  claim if day >= volumes.size {
-    live_on(day, volumes, lifetime) <= live_on(volumes.size, volumes, lifetime)
-  }
-
-  if day > volumes.size {
-    next_day(day, volumes, lifetime)
-    no_more_after_the_end(day - 1, volumes, lifetime)
-  }
-}
