@@ -167,3 +167,12 @@ test "it exits with 3 if exact work is out of reach, after printing what it know
     expect longer.exit_code == 3 and not longer.stdout.contains("chance")
   })
 }
+
+test "no text makes a parser panic" (text: Text) {
+  _ = Chance.parse(text)
+  _ = Alphabet.parse(text) catch _ {}
+  _ = Confusables.parse(text) catch _ {}
+  _ = volumes.parse(text) catch _ {}
+  given = Template.parse(text, Alphabet.digits()) catch _ { return }
+  expect given.text() == text
+}

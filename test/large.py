@@ -1,0 +1,43 @@
+#!/usr/bin/env python3
+"""Runs large inputs through the built program, $PROGRAM."""
+import math
+import os
+import re
+import subprocess
+import sys
+from fractions import Fraction
+
+if hasattr(sys, "set_int_max_str_digits"):
+    sys.set_int_max_str_digits(0)
+
+
+def run(exit_code, *arguments):
+    result = subprocess.run([os.environ["PROGRAM"], *arguments], capture_output=True, text=True)
+    assert result.returncode == exit_code, result
+    return result.stdout
+
+
+def collision_chances(report):
+    return [Fraction(text) for text in re.findall(r"Collision chance: (.*)", report)]
+
+
+# With no confusable characters, this is the birthday problem.
+report = run(0, "BK-********", "500x30", "-l", "30", "-b", "0.1%", "--fractions")
+assert collision_chances(report) == [1 - Fraction(math.perm(36**8, 15000), 36 ** (8 * 15000))]
+
+# With 0 and O confused in one place, a sound has one code or two.
+report = run(0, "*######", "1000", "-l", "1", "-b", "2%", "-c", "0O", "--fractions")
+sets = sum(math.comb(10**6, k) * 2**k * math.comb(34 * 10**6, 1000 - k) for k in range(1001))
+assert collision_chances(report) == [1 - Fraction(math.factorial(1000) * sets, (36 * 10**6) ** 1000)]
+
+# The most days, with the busiest one last.
+with open("days", "w") as days:
+    days.write("3\n" * 999_999 + "4\n")
+report = run(0, "****", "-f", "days", "-l", "30", "-b", "1%")
+assert report.startswith("Riskiest day: day 1,000,000, with 91 live codes\n")
+
+# The most live codes. Their collision is certain, and the search for a length is refused.
+report = run(3, "****", "1000000000000x1000000", "-l", "1000000", "-b", "1%")
+assert "with 1,000,000,000,000,000,000 live codes" in report
+assert "Collision chance: exactly 1 (certain)" in report
+assert "The shortest length is too large a job" in report
