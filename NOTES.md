@@ -12,3 +12,17 @@
 4. When live codes outnumber the distinguishable ones, the collision chance is exactly one. Otherwise it's never shown as certain, and a possible collision is never shown as impossible.
 5. A code counts on every day that it's live and on no other, and no day is riskier than the one that's reported.
 6. If my volumes are too large for exact work, I'm told so. I never get a guess, or a run that doesn't end.
+
+## Other rules
+- The riskiest day is the first one with the most live codes, even if a collision is already certain on an earlier day.
+- No codes are live before day 1, and none are issued after the last volume. The report has a note if the volumes cover less than a lifetime.
+- A chance that equals the budget is within it.
+- A budget without a `%` or a `/` is refused, since 0.5 could be a half or half a percent.
+- A recommended template keeps every fixed character, and has at least one random one. A template with no random character is refused.
+- Capital and small letters are different sounds, unless they're listed as confusable. The report has a note for confusable characters that are never drawn.
+- Confusion is followed through a character that's never drawn, so `0O,OQ` merges 0 and Q in an alphabet with no O.
+- A confusable group of one character is refused. So is an alphabet that repeats a character, has a space, or has a range that isn't within 0-9, A-Z or a-z. Control characters are refused everywhere.
+- With no live codes the retry chance is 0, and when they outnumber the distinguishable ones it's 1.
+- A percentage has four significant digits, and says "exactly" only if nothing was rounded. A chance of up to 10% is also given as "1 in N", with N rounded.
+- More than 1,000,000,000,000 codes in a day, or more than 1,000,000 days, is refused as too large, with no report.
+- Whether a job is too large depends only on the input, and not on the machine's speed.
