@@ -50,6 +50,7 @@ pub fn plan(
   allowance: Allowance = Allowance {},
 ) -> Plan {
   claim result.day.live == live_on(result.day.number, daily, lifetime)
+  claim every day: Int { live_on(day, daily, lifetime) <= result.day.live }
 
   // The given template's odds are exact, and no day is riskier than the one that's reported.
   claim if result.given is some(given) { given.is_exact(places, result.day.live) }
