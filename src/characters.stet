@@ -24,6 +24,7 @@ pub fn Problem.message(self) -> Text {
 
 // The characters that one random place is drawn from. Each is as likely as any other.
 pub type Alphabet { pub readonly chars: List<Char> } where chars.size > 0
+  claim @chars.all_distinct(char => char)
 
 const digit_chars = "0123456789"
 const capital_chars = "ABCDEFGHIJKLMNOPQRSTUVWXYZ"
@@ -68,27 +69,112 @@ fn char_range(first: Char, last: Char) -> List<Char> {
   fail Problem.bad_range(first, last)
 }
 
-// Groups of characters that sound alike. No character is in two groups.
+// Groups of characters that sound alike.
 pub type Confusables { pub readonly groups: List<List<Char>> }
+  // No character is in two groups.
+  claim are_apart(@groups)
+
+spec fn are_apart(groups: [List<Char>]) -> Bool {
+  every i in 0..groups.size {
+    every j in 0..i {
+      every char in groups[i] { not groups[j].has(char) }
+    }
+  }
+}
+
+// Whether a listener may hear one of these characters as the other.
+pub spec fn Confusables.confuses(self, a: Char, b: Char) -> Bool {
+  a == b or any group in @groups { group.has(a) and group.has(b) }
+}
+
+// Whether a chain of the written groups leads from `a` to `b`. Either it does without the last
+// group, or both characters are linked to that one.
+pub spec fn are_linked(written: [List<Char>], a: Char, b: Char) -> Bool {
+  last = written.last() else return a == b
+  earlier = written[..written.size - 1]
+  are_linked(earlier, a, b)
+    or ((any char in last { are_linked(earlier, a, char) })
+      and (any char in last { are_linked(earlier, b, char) }))
+}
 
 // Reads groups that are separated by commas or spaces, as in "0O,1IL". Groups that share a
 // character are merged.
 pub fn Confusables.parse(text: Str) -> Confusables {
-  var groups = List<List<Char>>()
-  for word in text.replace(",", " ").words() {
-    if word.chars.any(char => char.is_unsafe_to_print()) { fail Problem.unreadable_confusable }
-    var group = Set.of(word.char_list())
-    if group.keys() is [char] { fail Problem.lone_confusable(char) }
-
-    var apart = List<List<Char>>()
-    for earlier in groups {
-      if earlier.any(char => group.has(char)) { group.extend(earlier) } else { apart.push(earlier) }
+  // Whatever the user lists together is confused, and nothing is confused without a reason.
+  claim if succeeds {
+    every group in written_groups(text) {
+      every a in group {
+        every b in group { result.confuses(a, b) }
+      }
     }
-
-    groups = apart + [group.keys().sorted()]
   }
 
-  Confusables { groups }
+  claim if succeeds {
+    every a: Char {
+      every b: Char {
+        result.confuses(a, b) == are_linked(written_groups(text), a, b)
+      }
+    }
+  }
+
+  written = written_groups(text)
+  var confusables = Confusables { groups: [] }
+  for at, group in written {
+    invariant every a: Char {
+      every b: Char {
+        confusables.confuses(a, b) == are_linked(written[..at], a, b)
+      }
+    }
+
+    invariant every done in written[..at] {
+      every a in done {
+        every b in done { confusables.confuses(a, b) }
+      }
+    }
+
+    if group.any(char => char.is_unsafe_to_print()) { fail Problem.unreadable_confusable }
+    if Set.of(group).keys() is [char] { fail Problem.lone_confusable(char) }
+    confusables.add(group)
+  }
+
+  confusables
+}
+
+pub fn written_groups(text: Str) -> List<List<Char>> {
+  text.replace(",", " ").words().map(word => word.char_list())
+}
+
+// Adds a group, and merges it with each one that it shares a character with.
+fn Confusables.add(edit self, added: [Char]) {
+  claim every a: Char {
+    every b: Char {
+      @confuses(a, b)
+        == ((old self).confuses(a, b)
+          or ((any char in added { (old self).confuses(a, char) })
+            and (any char in added { (old self).confuses(b, char) })))
+    }
+  }
+
+  listed = Set.of(added)
+  var merged = copy listed, apart = List<List<Char>>()
+  for at, group in @groups {
+    invariant are_apart(apart)
+    invariant every kept in apart { @groups[..at].has(kept) and not overlap(kept, added) }
+    invariant every seen in @groups[..at] { overlap(seen, added) or apart.has(seen) }
+    invariant every char: Char {
+      merged.has(char)
+        == (added.has(char)
+          or any seen in @groups[..at] { seen.has(char) and overlap(seen, added) })
+    }
+
+    if group.any(char => listed.has(char)) { merged.extend(group) } else { apart.push(group) }
+  }
+
+  @groups = apart + [merged.keys().sorted()]
+}
+
+spec fn overlap(a: [Char], b: [Char]) -> Bool {
+  any char in a { b.has(char) }
 }
 
 // Returns what a place that's drawn from `alphabet` sounds like.
