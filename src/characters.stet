@@ -179,12 +179,50 @@ spec fn overlap(a: [Char], b: [Char]) -> Bool {
 
 // Returns what a place that's drawn from `alphabet` sounds like.
 pub fn Confusables.merge(self, alphabet: Alphabet) -> Place {
+  claim result == @weights(alphabet.chars)
+
   var weights = Map<Char, Int>()
-  for char in alphabet.chars { weights.increment(@sound_of(char)) }
+  for at, char in alphabet.chars {
+    invariant weights.keys() == distinct(@sounds_of(alphabet.chars[..at]))
+    invariant every sound: Char {
+      (weights.get(sound) else 0) == @sounds_of(alphabet.chars[..at]).count_of(sound)
+    }
+
+    weights.increment(@sound_of(char))
+  }
+
   weights.values().map(count => Weight(count))
+}
+
+// How many of `chars` have each sound.
+pub spec fn Confusables.weights(self, chars: [Char]) -> [Int] {
+  heard = @sounds_of(chars)
+  distinct(heard).map(sound => heard.count_of(sound))
+}
+
+// Leaves out each item that repeats an earlier one.
+pub spec fn distinct<T: Exact + Equal>(items: [T]) -> [T] {
+  claim every item in items { result.has(item) }
+  claim every item in result { items.has(item) and result.count_of(item) == 1 }
+
+  last = items.last() else return []
+  earlier = distinct(items[..items.size - 1])
+  if earlier.has(last) { earlier } else { earlier + [last] }
+}
+
+pub spec fn Confusables.sounds_of(self, chars: [Char]) -> [Char] { chars.map(char => @sound(char)) }
+
+pub spec fn Confusables.sound(self, char: Char) -> Char {
+  if @groups.find_where(group => group.has(char)) is some(at) { @groups[at][0] } else { char }
+}
+
+pub proof fn confused_means_one_sound(confusables: Confusables, a: Char, b: Char) {
+  claim confusables.confuses(a, b) == (confusables.sound(a) == confusables.sound(b))
 }
 
 // A sound is named by the first character of its group.
 fn Confusables.sound_of(self, char: Char) -> Char {
+  claim result == @sound(char)
+
   if @groups.first_where(group => group.has(char)) is some(group) { group[0] } else { char }
 }
