@@ -115,7 +115,7 @@ proof fn longer_draws_by_group(weights: [Int], groups: [Group], avoiding: [Integ
   longer_draws(weights, live)
 }
 
-spec fn are_positive(weights: [Int]) -> Bool {
+pub spec fn are_positive(weights: [Int]) -> Bool {
   every weight in weights { weight >= 1 }
 }
 
@@ -127,7 +127,7 @@ proof fn products_are_positive(weights: [Int], place: [Weight]) {
   if place.size > 0 { products_are_positive(weights, place[..place.size - 1]) }
 }
 
-proof fn weights_are_positive(places: [Place]) {
+pub proof fn weights_are_positive(places: [Place]) {
   claim are_positive(weights_of(places))
   claim weights_of(places).size >= 1 and weights_of(places).sum() >= 1
 
@@ -138,7 +138,7 @@ proof fn weights_are_positive(places: [Place]) {
 }
 
 // The pigeonhole principle, and its converse.
-proof fn clean_until_outnumbered(weights: [Int], live: Int) {
+pub proof fn clean_until_outnumbered(weights: [Int], live: Int) {
   require are_positive(weights)
   claim if live <= weights.size {
     clean_draws(weights, live) > 0
