@@ -1,6 +1,11 @@
 // A code template, such as BK-??####, which mixes fixed characters with random ones.
+part proofs/template
+
+import ./chance { Chance }
 import ./characters { Alphabet, Confusables }
-import ./sounds { Place }
+import ./codes
+import ./odds { Odds }
+import ./sounds { Place, weights_of }
 
 pub table Problem | message: Str {
   no_wildcard     | "the template has no random character: write # for a digit, ? for a capital or * for one from the alphabet"
@@ -17,6 +22,44 @@ table Wildcard | symbol: Char {
 type Piece = fixed(Char) | random(Wildcard)
 
 pub type Template { pieces: List<Piece>, alphabet: Alphabet }
+
+// Lists every code that the template can make, with its fixed characters.
+pub spec fn Template.codes(self) -> [[Char]] { codes.all_codes(choices(@pieces, @alphabet)) }
+
+spec fn choices(pieces: [Piece], alphabet: Alphabet) -> [[Char]] {
+  pieces.map(piece => match piece {
+    :fixed(char) => [char]
+    :random(wildcard) => wildcard.chars(alphabet)
+  })
+}
+
+spec fn Wildcard.chars(self, alphabet: Alphabet) -> [Char] {
+  match self {
+    :digit => Alphabet.digits().chars
+    :capital => Alphabet.capitals().chars
+    :custom => alphabet.chars
+  }
+}
+
+spec fn wildcards(pieces: [Piece]) -> [Wildcard] {
+  last = pieces.last() else return []
+  wildcards(pieces[..pieces.size - 1]) + if last is :random(wildcard) { [wildcard] } else { [] }
+}
+
+// Whether `places` has the weights of the template's random characters.
+pub spec fn Template.has_places(self, places: [Place], confusables: Confusables) -> Bool {
+  are_places(places, wildcards(@pieces), @alphabet, confusables)
+}
+
+spec fn are_places(
+  places: [Place],
+  random: [Wildcard],
+  alphabet: Alphabet,
+  confusables: Confusables,
+) -> Bool {
+  places.size == random.size
+    and every i in 0..random.size { places[i] == confusables.weights(random[i].chars(alphabet)) }
+}
 
 fn wildcard_for(char: Char) -> Wildcard? {
   Wildcard.all.first_where(wildcard => wildcard.symbol == char)
@@ -67,6 +110,8 @@ pub fn Template.random_length(self) -> Int { @pieces.count(piece => piece is :ra
 // Returns what each random character sounds like. Fixed characters are the same in every code, so
 // they don't help to tell codes apart.
 pub fn Template.places(self, confusables: Confusables) -> List<Place> {
+  claim @has_places(result, confusables)
+
   @alphabets().map(alphabet => confusables.merge(alphabet))
 }
 
@@ -75,6 +120,9 @@ pub fn Template.can_draw(self, char: Char) -> Bool {
 }
 
 fn Template.alphabets(self) -> List<Alphabet> {
+  claim result.size == wildcards(@pieces).size
+  claim every i in 0..result.size { result[i].chars == wildcards(@pieces)[i].chars(@alphabet) }
+
   @pieces.filter_map(piece => match piece {
     :fixed(_) => none
     :random(:digit) => Alphabet.digits()

@@ -1,0 +1,98 @@
+// Why a template's places say all that matters about its codes.
+part of template
+
+proof fn fixed_characters_add_nothing(
+  pieces: [Piece],
+  alphabet: Alphabet,
+  places: [Place],
+  confusables: Confusables,
+) {
+  require are_places(places, wildcards(pieces), alphabet, confusables)
+  claim codes.are_weights(weights_of(places), choices(pieces, alphabet), confusables)
+
+  match pieces.last() {
+    none => codes.empty_code_has_weights(confusables)
+    some(:fixed(char)) => {
+      earlier = pieces[..pieces.size - 1]
+      fixed_characters_add_nothing(earlier, alphabet, places, confusables)
+      codes.one_more_position(
+        weights_of(places),
+        choices(earlier, alphabet),
+        [char],
+        [1],
+        confusables,
+      )
+      prove sounds.products(weights_of(places), [1]) == weights_of(places)
+      prove choices(pieces, alphabet) == choices(earlier, alphabet) + [[char]]
+    }
+    some(:random(wildcard)) => {
+      earlier = pieces[..pieces.size - 1]
+      rest = places[..places.size - 1]
+      fixed_characters_add_nothing(earlier, alphabet, rest, confusables)
+      codes.one_more_position(
+        weights_of(rest),
+        choices(earlier, alphabet),
+        wildcard.chars(alphabet),
+        places[places.size - 1],
+        confusables,
+      )
+      prove choices(pieces, alphabet) == choices(earlier, alphabet) + [wildcard.chars(alphabet)]
+    }
+  }
+}
+
+pub proof fn places_count_codes(template: Template, places: [Place], confusables: Confusables) {
+  require template.has_places(places, confusables)
+  claim template.codes().size == weights_of(places).sum()
+  claim codes.distinguishable(template.codes(), confusables) == weights_of(places).size
+
+  fixed_characters_add_nothing(template.pieces, template.alphabet, places, confusables)
+  codes.weights_count_codes(
+    weights_of(places),
+    choices(template.pieces, template.alphabet),
+    confusables,
+  )
+}
+
+pub proof fn places_decide_the_budget(
+  template: Template,
+  places: [Place],
+  confusables: Confusables,
+  live: Int,
+  limit: Chance,
+) {
+  require template.has_places(places, confusables), live >= 0
+  claim codes.is_within(template.codes(), confusables, live, limit)
+    == odds.is_within(places, live, limit)
+
+  fixed_characters_add_nothing(template.pieces, template.alphabet, places, confusables)
+  codes.weights_decide_the_budget(
+    places,
+    choices(template.pieces, template.alphabet),
+    confusables,
+    live,
+    limit,
+  )
+}
+
+pub proof fn places_decide_the_odds(
+  template: Template,
+  places: [Place],
+  confusables: Confusables,
+  live: Int,
+  found: Odds,
+) {
+  require template.has_places(places, confusables),
+    live >= 0,
+    found.are_exact(weights_of(places), live)
+  claim codes.are_exact(found, template.codes(), confusables, live)
+
+  fixed_characters_add_nothing(template.pieces, template.alphabet, places, confusables)
+  codes.weights_decide_the_odds(
+    found,
+    places,
+    choices(template.pieces, template.alphabet),
+    confusables,
+    live,
+  )
+}
