@@ -21,7 +21,15 @@ table Wildcard | symbol: Char {
 
 type Piece = fixed(Char) | random(Wildcard)
 
-pub type Template { pieces: List<Piece>, alphabet: Alphabet }
+pub type Template { pieces: List<Piece>, pub readonly alphabet: Alphabet }
+  claim wildcards(@pieces).size >= 1
+  claim are_printable(@pieces)
+
+spec fn are_printable(pieces: [Piece]) -> Bool {
+  every piece in pieces {
+    if piece is :fixed(char) { not char.is_unsafe_to_print() }
+  }
+}
 
 // Lists every code that the template can make, with its fixed characters.
 pub spec fn Template.codes(self) -> [[Char]] { codes.all_codes(choices(@pieces, @alphabet)) }
@@ -42,6 +50,8 @@ spec fn Wildcard.chars(self, alphabet: Alphabet) -> [Char] {
 }
 
 spec fn wildcards(pieces: [Piece]) -> [Wildcard] {
+  claim result.size == pieces.count(piece => piece is :random(_))
+
   last = pieces.last() else return []
   wildcards(pieces[..pieces.size - 1]) + if last is :random(wildcard) { [wildcard] } else { [] }
 }
@@ -131,19 +141,43 @@ fn Template.alphabets(self) -> List<Alphabet> {
   })
 }
 
+// Whether this is `given` at some length. It has the same fixed characters, and its random ones are
+// the first of `given`'s, or all of those and then repeats of the last.
+pub spec fn Template.is_resized(self, given: Template) -> Bool {
+  random = wildcards(given.pieces)
+  @alphabet == given.alphabet
+    and @pieces.filter(piece => piece is :fixed(_))
+      == given.pieces.filter(piece => piece is :fixed(_))
+    and every i, wildcard in wildcards(@pieces) { wildcard == random[min(i, random.size - 1)] }
+}
+
 // Returns the template with `random_length` random characters. It drops them from the end, or
 // repeats the last one. Every fixed character stays.
 pub fn Template.resized(self, random_length: Int) -> Template {
   require random_length >= 1
+  claim result.is_resized(self) and result.random_length() == random_length
+  claim if random_length == @random_length() { result == self }
 
+  spec random = wildcards(@pieces)
   last = @random_length() - 1
   var pieces = List<Piece>(), seen = 0
-  for piece in @pieces {
+  for at, piece in @pieces {
+    invariant seen == wildcards(@pieces[..at]).size and are_printable(pieces)
+    invariant wildcards(pieces).size
+      == if seen > last { random_length } else { min(seen, random_length) }
+    invariant every i, wildcard in wildcards(pieces) { wildcard == random[min(i, last)] }
+    invariant pieces.filter(each => each is :fixed(_))
+      == @pieces[..at].filter(each => each is :fixed(_))
+    invariant if random_length == last + 1 { pieces == @pieces[..at] }
+
+    proof wildcard_in_turn(@pieces, at)
     if piece is :fixed(_) {
       pieces.push(piece)
     } else {
       if seen < random_length {
+        spec before = pieces
         pieces.grow_by(if seen == last { random_length - seen } else { 1 }, piece)
+        proof if piece is :random(wildcard) { repeated_wildcard(before, pieces, wildcard) }
       }
 
       seen += 1

@@ -96,3 +96,37 @@ pub proof fn places_decide_the_odds(
     live,
   )
 }
+
+proof fn wildcard_in_turn(pieces: [Piece], at: Int) {
+  require 0 <= at < pieces.size
+  claim wildcards(pieces[..at + 1]).is_prefix_of(wildcards(pieces))
+
+  if at + 1 < pieces.size { wildcard_in_turn(pieces[..pieces.size - 1], at) }
+}
+
+proof fn repeated_wildcard(before: [Piece], after: [Piece], wildcard: Wildcard) {
+  require before.size <= after.size, after[..before.size] == before
+  require every i in before.size..after.size { after[i] == :random(wildcard) }
+  claim wildcards(after).size == wildcards(before).size + after.size - before.size
+  claim every i, each in wildcards(after) {
+    each == if i < wildcards(before).size { wildcards(before)[i] } else { wildcard }
+  }
+
+  claim after.filter(piece => piece is :fixed(_)) == before.filter(piece => piece is :fixed(_))
+
+  if after.size > before.size { repeated_wildcard(before, after[..after.size - 1], wildcard) }
+}
+
+pub proof fn resizing_follows_places(
+  given: Template,
+  places: [Place],
+  other: Template,
+  others: [Place],
+  confusables: Confusables,
+) {
+  require given.has_places(places, confusables),
+    other.is_resized(given),
+    others.size == other.random_length()
+  require every i in 0..others.size { others[i] == places[min(i, places.size - 1)] }
+  claim other.has_places(others, confusables)
+}
