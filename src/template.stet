@@ -77,10 +77,35 @@ fn wildcard_for(char: Char) -> Wildcard? {
 
 fn needs_escape(char: Char) -> Bool { char == '\\' or wildcard_for(char) is not none }
 
+// Whether `text` is the way to write this template.
+pub spec fn Template.is_spelled(self, text: Str) -> Bool { text.char_list() == spelled(@pieces) }
+
+spec fn spelled(pieces: [Piece]) -> [Char] { pieces.flat_map(piece => piece.spelling()) }
+
+spec fn Piece.spelling(self) -> [Char] {
+  match self {
+    :fixed(char) => if char is '#' | '?' | '*' | '\\' { ['\\', char] } else { [char] }
+    :random(:digit) => ['#']
+    :random(:capital) => ['?']
+    :random(:custom) => ['*']
+  }
+}
+
 // `alphabet` is what a * is drawn from.
 pub fn Template.parse(text: Str, take alphabet: Alphabet) -> Template {
+  claim if succeeds { result.is_spelled(text) and result.alphabet == alphabet }
+
+  claim every written: Template {
+    if written.is_spelled(text) { succeeds and result.pieces == written.pieces }
+  }
+
+  chars = text.char_list()
   var pieces = List<Piece>(), is_escaped = false
-  for char in text.chars {
+  for at, char in chars {
+    invariant are_printable(pieces)
+    invariant chars[..at] == spelled(pieces) + if is_escaped { ['\\'] } else { [] }
+
+    proof every_reading_agrees(chars, pieces)
     if char.is_unsafe_to_print() { fail Problem.unreadable }
     if is_escaped {
       if not needs_escape(char) { fail Problem.bad_escape }
@@ -95,6 +120,7 @@ pub fn Template.parse(text: Str, take alphabet: Alphabet) -> Template {
     }
   }
 
+  proof every_reading_agrees(chars, pieces)
   if is_escaped { fail Problem.bad_escape }
   if not pieces.any(piece => piece is :random(_)) { fail Problem.no_wildcard }
   Template { pieces, alphabet }
@@ -102,8 +128,12 @@ pub fn Template.parse(text: Str, take alphabet: Alphabet) -> Template {
 
 // Returns the template as `parse` reads it.
 pub fn Template.text(self) -> Text {
+  claim @is_spelled(result)
+
   var text = ""
-  for piece in @pieces {
+  for at, piece in @pieces {
+    invariant text.char_list() == spelled(@pieces[..at])
+
     match piece {
       :fixed(char) => text.add(if needs_escape(char) { "\\{char}" } else { "{char}" })
       :random(wildcard) => text.push_char(wildcard.symbol)
@@ -111,6 +141,11 @@ pub fn Template.text(self) -> Text {
   }
 
   text
+}
+
+// A template that's copied from the report is read as the same template.
+pub proof fn reads_back(template: Template) {
+  claim Template.parse(template.text(), template.alphabet) == template
 }
 
 // The number of characters in a code, and how many of those are random.

@@ -130,3 +130,35 @@ pub proof fn resizing_follows_places(
   require every i in 0..others.size { others[i] == places[min(i, places.size - 1)] }
   claim other.has_places(others, confusables)
 }
+
+// No piece's spelling begins another's, so there's only one way to read a text.
+proof fn one_reading(start: [Piece], whole: [Piece]) {
+  require spelled(start).is_prefix_of(spelled(whole))
+  claim start.size <= whole.size and whole[..start.size] == start
+  claim spelled(whole) == spelled(start) + spelled(whole[start.size..])
+  claim if start.size < whole.size {
+    spelled(whole)
+      == spelled(start) + whole[start.size].spelling() + spelled(whole[start.size + 1..])
+  }
+
+  if start.size > 0 { one_reading(start[..start.size - 1], whole) }
+}
+
+proof fn every_reading_agrees(chars: [Char], start: [Piece]) {
+  require spelled(start).is_prefix_of(chars)
+  claim every written: Template {
+    if spelled(written.pieces) == chars {
+      if start.size < written.pieces.size {
+        appears_in(chars, written.pieces[start.size].spelling(), spelled(start).size)
+      } else {
+        written.pieces == start
+      }
+    }
+  } by {
+    one_reading(start, written.pieces)
+  }
+}
+
+spec fn appears_in(chars: [Char], part: [Char], at: Int) -> Bool {
+  0 <= at and at + part.size <= chars.size and chars[at..at + part.size] == part
+}
