@@ -11,6 +11,10 @@ pub spec fn Chance.equals(self, cases: Int, total: Int) -> Bool {
   total > 0 and @cases.value() * total == cases * @total.value()
 }
 
+pub spec fn Chance.exceeds(self, limit: Chance) -> Bool {
+  @cases.value() * limit.total.value() > limit.cases.value() * @total.value()
+}
+
 pub fn Chance.of(cases: Int, total: Int) -> Chance {
   require total > 0, 0 <= cases <= total
 
@@ -26,7 +30,7 @@ pub fn Chance.is_one(self) -> Bool { @cases.compare(@total) == 0 }
 pub fn Chance.opposite(self) -> Chance { Chance { cases: @total.sub(@cases), total: @total } }
 
 pub fn Chance.is_at_most(self, limit: Chance) -> Bool {
-  claim result == (@cases.value() * limit.total.value() <= limit.cases.value() * @total.value())
+  claim result == not @exceeds(limit)
 
   @cases.mul(limit.total).compare(limit.cases.mul(@total)) <= 0
 }

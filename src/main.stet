@@ -5,7 +5,7 @@ import system
 import ./chance { Chance }
 import ./characters { Alphabet, Confusables }
 import ./report
-import ./sizing
+import ./request { Request }
 import ./template { Template }
 import ./volumes { Lifetime, Volumes }
 
@@ -80,7 +80,7 @@ fn run(options: Options) -> Outcome {
     else fail bad_input("--budget has to be a chance from 0% to 100%, such as 0.1% or 1/1000")
   daily = read_volumes(options)
 
-  plan = sizing.plan(given.places(confusables), daily, options.lifetime, budget)
+  plan = Request { template: given, confusables, daily, lifetime: options.lifetime, budget }.plan()
   notation: report.Notation = if options.fractions { :fraction } else { :percentage }
   Console.print(report.text(plan, given, budget, notation).trim_end())
   for note in report.notes(given, confusables, daily, options.lifetime) {

@@ -13,6 +13,7 @@ pub type Places = List<Place> where it.size > 0
 // A shorter template has the first places, and a longer one repeats the last.
 pub spec fn resized(places: Places, length: Int) -> [Place] {
   claim result.size == max(length, 0)
+  claim every i, place in result { place == places[min(i, places.size - 1)] }
 
   if length <= 0 { return [] }
   resized(places, length - 1) + [places[min(length, places.size) - 1]]

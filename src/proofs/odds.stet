@@ -262,3 +262,18 @@ pub proof fn single_sound_adds_nothing(places: [Place], place: Place, live: Int,
   scaled_draws(weights, place[0], live)
   power_of_product(weights.sum(), place[0], live)
 }
+
+pub proof fn exact_odds_at_the_ends(found: Odds, places: [Place], live: Int) {
+  require found.are_exact(weights_of(places), live), live >= 0
+  claim found.collision.equals(1, 1) == (live > weights_of(places).size)
+  claim found.collision.equals(0, 1) == (live < 2)
+
+  weights_are_positive(places)
+  clean_until_outnumbered(weights_of(places), live)
+  collides_from_two(weights_of(places), live)
+}
+
+pub proof fn exact_odds_decide(found: Odds, places: [Place], live: Int, limit: Chance) {
+  require found.are_exact(weights_of(places), live)
+  claim is_within(places, live, limit) == not found.collision.exceeds(limit)
+}

@@ -1,0 +1,98 @@
+// What the user asks, and what a right answer is, in terms of the codes that a template makes.
+part proofs/request
+
+import ./chance { Chance }
+import ./characters { Confusables }
+import ./codes
+import ./odds
+import ./sizing { Assessment, Places, Plan, none_within, resized }
+import ./sounds { Place, weights_of }
+import ./template { Template }
+import ./volumes { Day, Lifetime, Volumes, live_on }
+
+pub data Request {
+  template: Template,
+  confusables: Confusables,
+  daily: Volumes,
+  lifetime: Lifetime,
+  budget: Chance,
+}
+
+// Whether the chance that two of a template's live codes sound alike is never above `limit`.
+pub spec fn Request.stays_within(self, shown: Template, limit: Chance) -> Bool {
+  every day: Int {
+    codes.is_within(shown.codes(), @confusables, live_on(day, @daily, @lifetime), limit)
+  }
+}
+
+// Whether the assessment has the template's exact numbers for `live` codes, and its collision
+// chance speaks for every day.
+pub spec fn Request.is_assessed(self, shown: Template, assessment: Assessment, live: Int) -> Bool {
+  assessment.length() == shown.random_length()
+    and assessment.sounds.code_count.value() == shown.codes().size
+    and assessment.sounds.sound_count.value() == codes.distinguishable(shown.codes(), @confusables)
+    and codes.are_exact(assessment.odds, shown.codes(), @confusables, live)
+    and assessment.odds.collision.equals(1, 1)
+      == (live > codes.distinguishable(shown.codes(), @confusables))
+    and assessment.odds.collision.equals(0, 1) == (live < 2)
+    and @stays_within(shown, assessment.odds.collision)
+    and assessment.odds.collision.exceeds(@budget) != @stays_within(shown, @budget)
+}
+
+// Whether `shown` is the given template at a length that meets the budget, and no shorter one does.
+pub spec fn Request.has_shortest(self, shown: Template) -> Bool {
+  shown.is_resized(@template) and @stays_within(shown, @budget) and every other: Template {
+    if other.is_resized(@template) and other.random_length() < shown.random_length() {
+      not @stays_within(other, @budget)
+    }
+  }
+}
+
+pub spec fn Request.has_no_length(self) -> Bool {
+  every other: Template {
+    if other.is_resized(@template) { not @stays_within(other, @budget) }
+  }
+}
+
+// Whether each part of the plan is right, unless it's refused as too large.
+pub spec fn Request.is_answered_by(self, plan: Plan) -> Bool {
+  live = plan.day.live
+  given_is_right = match plan.given {
+    none => true
+    some(given) => @is_assessed(@template, given, live)
+  }
+
+  advice_is_right = match plan.advice {
+    none => true
+    some(:zero_budget | :single_sound) => @has_no_length()
+    some(:shortest(found)) => found.length() >= 1 and every shown: Template {
+      if shown.is_resized(@template) and shown.random_length() == found.length() {
+        @has_shortest(shown) and @is_assessed(shown, found, live)
+      }
+    }
+  }
+
+  @is_busiest(plan.day) and given_is_right and advice_is_right
+}
+
+pub spec fn Request.is_busiest(self, busiest: Day) -> Bool {
+  busiest.live == live_on(busiest.number, @daily, @lifetime)
+    and every day: Int { live_on(day, @daily, @lifetime) <= busiest.live }
+}
+
+pub fn Request.plan(self) -> Plan {
+  claim @is_answered_by(result)
+
+  places: Places = @template.places(@confusables)
+  plan = sizing.plan(places, @daily, @lifetime, @budget)
+  proof {
+    if plan.given is some(given) { assessed_by_places(self, @template, given, plan.day) }
+    match plan.advice {
+      none => {}
+      some(:shortest(found)) => shortest_by_places(self, places, found, plan.day)
+      some(:zero_budget | :single_sound) => no_length_by_places(self, places, plan.day)
+    }
+  }
+
+  plan
+}
