@@ -1,4 +1,6 @@
 // An exact probability.
+part proofs/chance
+
 import big { Integer }
 import system
 
@@ -35,12 +37,35 @@ pub fn Chance.is_at_most(self, limit: Chance) -> Bool {
   @cases.mul(limit.total).compare(limit.cases.mul(@total)) <= 0
 }
 
+// What a number such as 0.125 stands for: 125, in units of which a whole has 1,000.
+pub spec fn read_number(number: [u8]) -> (Int, Int) {
+  (whole, after_point) = number.cut('.')
+  decimals = after_point else []
+  (value_of_digits(whole + decimals, 10), pow10(decimals.size))
+}
+
+// Whether the text is this chance in full, as a fraction such as 3/8.
+pub spec fn Chance.is_fraction(self, text: [u8]) -> Bool {
+  (above, some(below)) = text.cut('/') else return false
+  @equals(value_of_digits(above, 10), value_of_digits(below, 10))
+}
+
 // Reads a percentage such as 0.1%, or a fraction such as 1/1000. A bare number is none, since 0.5
 // could mean a half or half a percent.
 pub fn Chance.parse(text: Str) -> Chance? {
+  claim if result is some(chance) {
+    if text.ends_with("%") {
+      (units, whole) = read_number(text.bytes[..text.size - 1])
+      chance.equals(units, 100 * whole)
+    } else {
+      chance.is_fraction(text)
+    }
+  }
+
   if text.strip_suffix("%") is some(percentage) {
     (whole, after_point) = percentage.cut('.')
     decimals = after_point else ""
+    proof hundred_and_zeros(decimals.size)
     return parse_fraction(whole + decimals, "100" + "0".repeat(decimals.size))
   }
 
@@ -55,9 +80,32 @@ fn parse_fraction(above: Str, below: Str) -> Chance? {
   Chance { cases, total }
 }
 
+// Whether the text says no more and no less than the truth about this chance.
+pub spec fn Chance.is_described(self, text: [u8]) -> Bool {
+  if @equals(0, 1) { return text == "exactly 0 (impossible)" }
+  if @equals(1, 1) { return text == "exactly 1 (certain)" }
+  if 10_000 * @cases.value() > 9999 * @total.value() {
+    return text == "over 99.99%, but not certain"
+  }
+
+  (word, some(rest)) = text.cut(' ') else return false
+  (number, some(_)) = rest.cut('%') else return false
+  (units, whole) = read_number(number)
+  0 < units < 100 * whole and @rounds_to(units, whole, word)
+}
+
+// Whether `units / whole` percent is "exactly" this chance, or else "about" it, to four digits.
+spec fn Chance.rounds_to(self, units: Int, whole: Int, word: [u8]) -> Bool {
+  error = units * @total.value() - 100 * whole * @cases.value()
+  if error == 0 { return word == "exactly" }
+  word == "about" and units >= 1000 and -@total.value() <= 2 * error <= @total.value()
+}
+
 // Describes the chance to four significant digits, as in "about 0.1234% (1 in 810)". Nothing is
 // rounded to 0 or to 100%.
 pub fn Chance.description(self) -> Text {
+  claim @is_described(result)
+
   if @is_zero() { return "exactly 0 (impossible)" }
   if @is_one() { return "exactly 1 (certain)" }
   if not @is_at_most(Chance.of(9999, 10_000)) { return "over 99.99%, but not certain" }
@@ -67,29 +115,80 @@ pub fn Chance.description(self) -> Text {
 
 fn Chance.percentage(self) -> Text {
   require not @is_zero()
+  claim result.ends_with("%")
+  claim if 10_000 * @cases.value() <= 9999 * @total.value() { @is_described(result) }
+
+  Rounded { units, decimals, is_exact } = @rounded()
+  word = if is_exact { "exactly" } else { "about" }
+  "{word} {with_point(units, decimals)}%"
+}
+
+// A percentage, in units of its last decimal place.
+data Rounded { units: Int, decimals: Size, is_exact: Bool }
+
+fn Chance.rounded(self) -> Rounded {
+  require not @is_zero()
+  spec whole = pow10(result.decimals)
+  claim @rounds_to(result.units, whole, if result.is_exact { "exactly" } else { "about" })
+  claim result.units > 0
+  claim if 10_000 * @cases.value() <= 9999 * @total.value() { result.units < 100 * whole }
 
   smallest = @total.mul_int(1000)  // The least number that has four digits.
   var scaled = @cases.mul_int(100), decimals = 0
   while scaled.compare(smallest) < 0 {
+    invariant decimals >= 0 and scaled.value() == 100 * pow10(decimals) * @cases.value()
+
     scaled = scaled.mul_int(10)
     decimals += 1
   }
 
-  digits = round(scaled, @total).decimal().pad_start(decimals + 1, '0')
+  nearest = round(scaled, @total)
+  proof never_rounds_to_certain(@cases.value(), @total.value(), decimals, nearest.value())
+  is_exact = nearest.mul(@total).compare(scaled) == 0
+  var units = nearest.to_int() else panic("it has at most five digits")
+  while is_exact and decimals > 0 and units % 10 == 0 {
+    invariant decimals >= 0 and units > 0
+    invariant if is_exact {
+      units * @total.value() == 100 * pow10(decimals) * @cases.value()
+    } else {
+      units == nearest.value() and scaled.value() == 100 * pow10(decimals) * @cases.value()
+    }
+
+    units /= 10
+    decimals -= 1
+  }
+
+  Rounded { units, decimals, is_exact }
+}
+
+fn with_point(units: Int, decimals: Size) -> Text {
+  require units >= 0
+  claim read_number(result) == (units, pow10(decimals))
+  claim every byte in result.bytes { byte.is_digit() or byte == '.' }
+
+  proof number_reads_back(units, decimals + 1)
+  digits = units.zero_pad(decimals + 1)
   point = digits.size - decimals
-  number = "{digits[..point]}.{digits[point..]}"
-  is_exact = divide(scaled, @total).remainder.is_zero()
-  if is_exact { "exactly {number.without_trailing_zeros()}%" } else { "about {number}%" }
+  if decimals == 0 { digits } else { "{digits[..point]}.{digits[point..]}" }
 }
 
 // Returns the fraction in lowest terms, as in "3/8".
 pub fn Chance.fraction_text(self) -> Text {
+  claim @is_fraction(result)
+
   common = @cases.magnitude.gcd(@total.magnitude).to_integer()
-  "{divide(@cases, common).quotient}/{divide(@total, common).quotient}"
+  above = divide_exactly(@cases, common)
+  below = divide_exactly(@total, common)
+  proof decimal_back(above.value())
+  proof decimal_back(below.value())
+  "{above.decimal()}/{below.decimal()}"
 }
 
-fn divide(number: Integer, divisor: Integer) -> big.Division {
-  number.div_rem_floor(divisor) else panic("the divisor is positive")
+// The library's `gcd` isn't proved, so this checks that it found a divisor.
+fn divide_exactly(number: Integer, divisor: Integer) -> Integer {
+  division = number.div_rem_floor(divisor) else panic("the divisor is positive")
+  if not division.remainder.is_zero() { panic("the divisor leaves no remainder") }
+  division.quotient
 }
 
 fn round(number: Integer, divisor: Integer) -> Integer {

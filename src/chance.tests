@@ -30,6 +30,9 @@ test "a description has four significant digits, and says whether they're exact"
   expect Chance.of(2, 3).description() == "about 66.67%"
   expect Chance.of(1, 2).description() == "exactly 50%"
   expect Chance.of(1, 10).description() == "exactly 10% (1 in 10)"
+  expect Chance.of(1, 100).description() == "exactly 1% (1 in 100)"
+  expect Chance.of(101, 1000).description() == "exactly 10.1%"
+  expect Chance.of(2, 21).description() == "about 9.524% (1 in 11)"
   expect Chance.of(1, 800).description() == "exactly 0.125% (1 in 800)"
   expect Chance.of(3, 7_000_000).description() == "about 0.00004286% (1 in 2,333,333)"
   expect Chance.of(99_999, 10_000_000).description() == "about 1.0000% (1 in 100)"
@@ -41,6 +44,8 @@ test "only a chance of 0 or 1 is described as one" {
   expect Chance.of(1, most).description()
     == "about 0.00000000000000001084% (1 in 9,223,372,036,854,775,807)"
   expect Chance.of(9999, 10_000).description() == "exactly 99.99%"
+  expect Chance.of(999_899, 1_000_000).description() == "about 99.99%"
+  expect Chance.of(999_901, 1_000_000).description() == "over 99.99%, but not certain"
   expect Chance.of(most - 1, most).description() == "over 99.99%, but not certain"
   expect Chance.of(most, most).description() == "exactly 1 (certain)"
 }
