@@ -69,7 +69,14 @@ fn read_volumes(options: Options) -> Volumes {
   }
 }
 
-fn run(options: Options) -> Outcome {
+fn read_request(options: Options) -> Request {
+  claim if succeeds {
+    result.template.is_spelled(options.template)
+      and result.template.alphabet == Alphabet.parse(options.alphabet)
+      and Chance.parse(options.budget) == result.budget
+      and result.lifetime == options.lifetime
+  }
+
   alphabet = Alphabet.parse(options.alphabet) catch e { fail bad_input(e.message()) }
   confusables = Confusables.parse(options.confusable.join(",")) catch e {
     fail bad_input(e.message())
@@ -79,13 +86,21 @@ fn run(options: Options) -> Outcome {
   budget = Chance.parse(options.budget)
     else fail bad_input("--budget has to be a chance from 0% to 100%, such as 0.1% or 1/1000")
   daily = read_volumes(options)
+  Request { template: given, confusables, daily, lifetime: options.lifetime, budget }
+}
 
-  plan = Request { template: given, confusables, daily, lifetime: options.lifetime, budget }.plan()
-  notation: report.Notation = if options.fractions { :fraction } else { :percentage }
-  Console.print(report.text(plan, given, budget, notation).trim_end())
-  for note in report.notes(given, confusables, daily, options.lifetime) {
-    Console.print("\n{note}")
+fn answer(request: Request, notation: report.Notation) -> Outcome {
+  // The report is printed first, even if a part of it is refused.
+  claim Console.print.calls.first() is some(call)
+    and call.args.t == report.text(request, request.plan(), notation).trim_end()
+  claim succeeds == (request.plan().given is not none and request.plan().advice is not none)
+  claim if succeeds {
+    result == if request.has_no_length() { :no_length } else { :sized }
   }
+
+  plan = request.plan()
+  Console.print(report.text(request, plan, notation).trim_end())
+  for note in report.notes(request) { Console.print("\n{note}") }
 
   (some(_), some(advice)) = (plan.given, plan.advice)
     else fail too_large("{plan.day.live.with_noun("live code")} with this template and budget")
@@ -97,7 +112,8 @@ fn run(options: Options) -> Outcome {
 
 fn main() -> u8 {
   options = cli.read<Options>("code-budget") catch e { return cli.report(e) }
-  outcome = run(options) catch refusal {
+  notation: report.Notation = if options.fractions { :fraction } else { :percentage }
+  outcome = answer(read_request(options), notation) catch refusal {
     return io.report(
       refusal.outcome.exit_code,
       "code-budget: {system.unquoted_line(refusal.message)}",

@@ -63,6 +63,33 @@ test "a template that's just right isn't shown twice" with scenarios {
   })
 }
 
+test "a recommended template that's copied back is just right, with the same odds" with scenarios {
+  with_tool(() => {
+    arguments = "40x3 -l 2 -b 1% -c 0O,1I,59"
+    for (given, recommended) in [
+      (`\#?-#/\\`, `\#?-#####/\\`),
+      (`Zü *?*#-*?*-O\*`, `Zü *?*#-*-O\*`),
+    ] {
+      advice = run_command("'{given}' {arguments}").stdout
+      (_, some(details)) = advice.cut_text("This is the shortest length within the budget.\n")
+        else panic("it recommends another length")
+      expect details.starts_with("  Template:         {recommended}\n")
+      expect run_command("'{recommended}' {arguments}").stdout.ends_with(
+        "Your template is within the budget.\n{details}\nThat's also the shortest length within the budget.\n"
+      )
+    }
+  })
+}
+
+test "a template whose chance equals the budget is within it, and a hair more is over"
+    with scenarios {
+  with_tool(() => {
+    expect run_command("'###' 2 -l 1 -b 0.1%").stdout.contains("Your template is within")
+    expect run_command("'###' 2 -l 1 -b 0.09999999999999999999999%").stdout
+      .contains("Your template is over")
+  })
+}
+
 test "the chance is exactly one once live codes outnumber the distinguishable ones" with scenarios {
   with_tool(() => {
     expect run_command("'A#' 5 5 -l 2 -b 1% -c 59").stdout

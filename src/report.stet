@@ -2,6 +2,7 @@
 import big { Integer }
 import ./chance { Chance }
 import ./characters { Confusables }
+import ./request { Request }
 import ./sizing { Assessment, Plan }
 import ./template { Template }
 import ./volumes { Lifetime, Volumes }
@@ -9,13 +10,46 @@ import ./volumes { Lifetime, Volumes }
 // How the odds are written.
 pub type Notation = percentage | fraction
 
-pub fn text(plan: Plan, given: Template, budget: Chance, notation: Notation) -> Text {
-  sections: List<Text> = [
-    heading(plan, budget),
-    verdict(plan, given, budget, notation),
-    advice(plan, given, notation),
-  ]
-  sections.join("\n")
+pub fn text(request: Request, plan: Plan, notation: Notation) -> Text {
+  proved require request.is_answered_by(plan)
+
+  // It says "within" just when the given template meets the budget on every day.
+  spec top = heading(plan, request.budget)
+  spec side = if request.stays_within(request.template, request.budget) { "within" } else { "over" }
+  claim match plan.given {
+    none => result.starts_with("{top}\nYour template's odds are too large")
+    some(given) => result.starts_with(
+      "{top}\nYour template is {side} the budget.\n{details(request.template, given, notation)}"
+    )
+  }
+
+  // The template that it recommends is the shortest within the budget, and the odds are its own.
+  claim if plan.advice is some(:shortest(found)) {
+    shown = request.template.resized(found.length())
+    request.has_shortest(shown)
+      and request.is_assessed(shown, found, plan.day.live)
+      and if shown == request.template {
+        result.ends_with("\nThat's also the shortest length within the budget.\n")
+      } else {
+        result.ends_with(
+          "\nThis is the shortest length within the budget.\n{details(shown, found, notation)}"
+        )
+      }
+  }
+
+  // Nothing is recommended if there's no length to recommend, or if it isn't known.
+  claim if plan.advice is some(:zero_budget | :single_sound) {
+    last_section = advice(plan, request.template, notation)
+    request.has_no_length()
+      and result.ends_with(last_section)
+      and last_section.starts_with("No length is within")
+  }
+
+  claim if plan.advice is none { result.ends_with("too large a job to work out exactly.\n") }
+
+  heading(plan, request.budget)
+    + "\n{verdict(plan, request.template, request.budget, notation)}"
+    + "\n{advice(plan, request.template, notation)}"
 }
 
 fn heading(plan: Plan, budget: Chance) -> Text {
@@ -33,10 +67,14 @@ fn verdict(plan: Plan, given: Template, budget: Chance, notation: Notation) -> T
 fn advice(plan: Plan, given: Template, notation: Notation) -> Text {
   answer = plan.advice else return "The shortest length is too large a job to work out exactly.\n"
   match answer {
-    :shortest(found) if found.length() == given.random_length() =>
-      "That's also the shortest length within the budget.\n"
-    :shortest(found) => "This is the shortest length within the budget.\n"
-      + details(given.resized(found.length()), found, notation)
+    :shortest(found) => {
+      shown = given.resized(found.length())
+      if shown == given {
+        return "That's also the shortest length within the budget.\n"
+      }
+
+      "This is the shortest length within the budget.\n" + details(shown, found, notation)
+    }
     :zero_budget => "No length is within a budget of 0, since two codes may always be the same.\n"
     :single_sound =>
       "No length is within the budget, since the last random character has only one sound.\n"
@@ -44,6 +82,12 @@ fn advice(plan: Plan, given: Template, notation: Notation) -> Text {
 }
 
 fn details(shown: Template, assessment: Assessment, notation: Notation) -> Text {
+  claim result.starts_with(row("Template", shown.text()))
+  claim result.ends_with(
+    row("Collision chance", notation.write(assessment.odds.collision))
+      + row("Retry chance", notation.write(assessment.odds.retry))
+  )
+
   length = "{shown.length().with_noun("character")}, {assessment.length().with_commas()} random"
   row("Template", shown.text())
     + row("Length", length)
@@ -54,22 +98,25 @@ fn details(shown: Template, assessment: Assessment, notation: Notation) -> Text 
 }
 
 fn Notation.write(self, chance: Chance) -> Text {
+  claim if self is :fraction { chance.is_fraction(result) } else { chance.is_described(result) }
+
   match self {
     :percentage => chance.description()
     :fraction => chance.fraction_text()
   }
 }
 
-fn row(label: Str, value: Str) -> Text { "  " + "{label}:".pad_end(18) + "{value}\n" }
+fn row(label: Str, value: Str) -> Text {
+  claim result.starts_with("  {label}:") and result.ends_with("{value}\n")
+
+  "  " + "{label}:".pad_end(18) + "{value}\n"
+}
+
 fn with_commas(number: Integer) -> Text { number.decimal().with_commas() }
 
 // Points out input that's valid, but that understates the risk if it's a slip.
-pub fn notes(
-  given: Template,
-  confusables: Confusables,
-  daily: Volumes,
-  lifetime: Lifetime,
-) -> List<Text> {
+pub fn notes(request: Request) -> List<Text> {
+  Request { template: given, confusables, daily, lifetime, .. } = request
   var lines = List<Text>()
   if daily.size < lifetime {
     lines.push(
