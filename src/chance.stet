@@ -136,6 +136,7 @@ fn Chance.rounded(self) -> Rounded {
   smallest = @total.mul_int(1000)  // The least number that has four digits.
   var scaled = @cases.mul_int(100), decimals = 0
   while scaled.compare(smallest) < 0 {
+    decreases max(smallest.value() - scaled.value(), 0)
     invariant decimals >= 0 and scaled.value() == 100 * pow10(decimals) * @cases.value()
 
     scaled = scaled.mul_int(10)

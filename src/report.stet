@@ -12,6 +12,7 @@ pub type Notation = percentage | fraction
 
 pub fn text(request: Request, plan: Plan, notation: Notation) -> Text {
   proved require request.is_answered_by(plan)
+  claim terminates
 
   // It says "within" just when the given template meets the budget on every day.
   spec top = heading(plan, request.budget)

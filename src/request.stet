@@ -82,6 +82,7 @@ pub spec fn Request.is_busiest(self, busiest: Day) -> Bool {
 
 pub fn Request.plan(self) -> Plan {
   claim @is_answered_by(result)
+  claim terminates
 
   places: Places = @template.places(@confusables)
   plan = sizing.plan(places, @daily, @lifetime, @budget)

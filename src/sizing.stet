@@ -132,6 +132,7 @@ fn advise(places: Places, live: Live, budget: Chance, allowed: Allowance) -> Adv
 
   var heard = Sounds(), allowance = allowed, length = 0
   loop {
+    decreases allowance.left
     invariant length >= 0 and heard.places == resized(places, length)
     invariant none_within(places, length, live, budget)
 
@@ -163,6 +164,8 @@ fn odds_within(heard: Sounds, live: Live, budget: Chance, edit allowance: Allowa
   }
 
   claim if succeeds and result is some(found) { found.are_exact(weights_of(heard.places), live) }
+
+  claim allowance.left <= old allowance.left
 
   proof odds.fewer_codes_are_safer(heard.places, live / 3, live, budget)
 

@@ -49,7 +49,7 @@ test "outnumbered sounds take no work, however large the volume" {
 }
 
 test "a template that's too long to assess still gets advice" {
-  result = plan(List.filled(1000, digit), [2], 1, Chance.of(1, 100), Allowance { left: 1e4 })
+  result = plan(List.filled(1000, digit), [2], 1, Chance.of(1, 100), Allowance { left: 10_000 })
   expect result.given is none
   expect result.advice is some(:shortest(found)) and found.length() == 2
 }
@@ -57,7 +57,7 @@ test "a template that's too long to assess still gets advice" {
 test "a long search is refused, even if each length takes little work" {
   lopsided: Place = [1000, 1]
   expect advised([lopsided], 2, Chance.of(9, 10)) == "53"
-  expect plan([lopsided], [2], 1, Chance.of(9, 10), Allowance { left: 1e5 }).advice is none
+  expect plan([lopsided], [2], 1, Chance.of(9, 10), Allowance { left: 100_000 }).advice is none
 }
 
 type Few = Int where 1 <= it <= 4

@@ -48,6 +48,7 @@ pub type Sounds {
   pub readonly sound_count: Integer,
 }
   claim is_permutation(ungrouped(@groups), weights_of(@places))
+  claim @groups.size >= 1
   claim @code_count.value() == weights_of(@places).sum()
   claim @sound_count.value() == weights_of(@places).size
 

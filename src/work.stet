@@ -1,41 +1,49 @@
 // Keeps exact work within reach, by estimating each job before it starts.
 //
 // The unit is about one pass of big-number arithmetic over one 64-bit word, or 3 ns. Nothing here
-// reads a clock, so the same input is accepted or refused on every machine. The estimates are
-// floats, but they never become part of an answer.
+// reads a clock, so the same input is accepted or refused on every machine. The estimates are big
+// numbers, since a job that's refused may be far too large for an Int.
+import big { Integer }
 import ./odds { Live }
-import ./sounds { Place, Sounds }
+import ./sounds { Place, Sounds, weights_of }
 
 // What it costs to allocate and free a few big numbers, whatever their size.
-const overhead = 50.0
+const overhead = 50
 
 pub type TooLarge {}
 
 // The work that may still be done. It starts at about 45 seconds' worth.
-pub data Allowance { left: F64 = 15e9 }
+pub data Allowance { left: Size = 15_000_000_000 }
 
-pub fn Allowance.check(self, work: F64) {
-  if work > @left { fail TooLarge {} }
+pub fn Allowance.check(self, work: Integer) {
+  if work.compare(Integer.from_int(@left)) > 0 { fail TooLarge {} }
 }
 
-pub fn Allowance.spend(edit self, work: F64) {
+pub fn Allowance.spend(edit self, work: Integer) {
   @check(work)
-  @left -= work
+  @left -= work.to_int() else panic("it's within the allowance")
 }
 
 // Each of the place's sounds meets each group, and then searches the new groups.
-pub fn of_adding(heard: Sounds, place: Place) -> F64 {
-  groups = F64(heard.groups.size)
-  F64(place.size) * groups * (groups + words_per_code(heard) + overhead)
+pub fn of_adding(heard: Sounds, place: Place) -> Integer {
+  claim result.value() >= 1
+
+  groups = heard.groups.size
+  Integer.from_int(place.size)
+    .mul_int(groups)
+    .mul_int(groups + bits_per_code(heard) / 64 + overhead)
 }
 
-// Each live code updates a number for each group, and makes it one code longer.
-pub fn of_odds(heard: Sounds, live: Live) -> F64 {
-  if heard.are_outnumbered_by(live) { return 0.0 }
-  words = words_per_code(heard)
-  average_words = words * (F64(live) / 2.0 + 1.0)
-  passes = (words.ceil() + 1.0) / 2.0
-  F64(live) * F64(heard.groups.size) * (average_words * passes + overhead)
+// Each live code updates a number for each group, and makes it one code longer. On average that
+// number has `bits / 64 * (live + 2) / 2` words, and takes `(words + 1) / 2` passes.
+pub fn of_odds(heard: Sounds, live: Live) -> Integer {
+  claim result.value() >= 0
+
+  if heard.are_outnumbered_by(live) { return Integer.from_int(0) }
+  bits = bits_per_code(heard)
+  words = bits.ceil_div(64)
+  update = Integer.from_int(live).add_int(2).mul_int(bits).mul_int(words + 1).shr(8)
+  update.add_int(overhead).mul_int(heard.groups.size).mul_int(live)
 }
 
-fn words_per_code(heard: Sounds) -> F64 { F64(heard.code_count.magnitude.bit_length()) / 64.0 }
+fn bits_per_code(heard: Sounds) -> Int { heard.code_count.magnitude.bit_length() }
