@@ -202,6 +202,7 @@ pub spec fn Confusables.weights(self, chars: [Char]) -> [Int] {
 
 // Leaves out each item that repeats an earlier one.
 pub spec fn distinct<T: Exact + Equal>(items: [T]) -> [T] {
+  claim result.size <= items.size
   claim every item in items { result.has(item) }
   claim every item in result { items.has(item) and result.count_of(item) == 1 }
 
@@ -218,6 +219,15 @@ pub spec fn Confusables.sound(self, char: Char) -> Char {
 
 pub proof fn confused_means_one_sound(confusables: Confusables, a: Char, b: Char) {
   claim confusables.confuses(a, b) == (confusables.sound(a) == confusables.sound(b))
+}
+
+pub proof fn unconfused_weights(confusables: Confusables, alphabet: Alphabet) {
+  require confusables.groups.is_empty()
+  claim every weight in confusables.weights(alphabet.chars) { weight == 1 }
+  claim confusables.weights(alphabet.chars).sum() <= alphabet.chars.size
+
+  prove confusables.sounds_of(alphabet.chars) == alphabet.chars
+  prove confusables.weights(alphabet.chars).sum() == distinct(alphabet.chars).size
 }
 
 // A sound is named by the first character of its group.

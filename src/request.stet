@@ -8,6 +8,7 @@ import ./odds
 import ./sizing { Assessment, Places, Plan, none_within, resized }
 import ./sounds { Place, weights_of }
 import ./template { Template }
+import ./work { have_weights }
 import ./volumes { Day, Lifetime, Volumes, live_on }
 
 pub data Request {
@@ -80,13 +81,42 @@ pub spec fn Request.is_busiest(self, busiest: Day) -> Bool {
     and every day: Int { live_on(day, @daily, @lifetime) <= busiest.live }
 }
 
+// Whether no characters are confusable, and no alphabet has more than 36.
+pub spec fn Request.is_plain(self) -> Bool {
+  @confusables.groups.is_empty() and @template.alphabet.chars.size <= 36
+}
+
+// Whether the confusable characters come in twos and fives, as with 0O,1I,MN,FS,BDPTV.
+pub spec fn Request.is_ordinary(self) -> Bool { @template.has_weights([1, 2, 5], @confusables) }
+
 pub fn Request.plan(self) -> Plan {
   claim @is_answered_by(result)
   claim terminates
 
+  // These are the sizes that README.md says are never refused.
+  spec live = result.day.live
+  spec is_outnumbered = live > codes.distinguishable(@template.codes(), @confusables)
+  claim if @template.random_length() <= 12 {
+    if (@is_plain() and (live <= 150_000 or is_outnumbered))
+        or (@is_ordinary() and (live <= 15_000 or is_outnumbered)) {
+      result.given is not none
+    }
+  }
+
+  claim if (@is_plain() and live <= 40_000) or (@is_ordinary() and live <= 4000) {
+    every other: Template {
+      if other.is_resized(@template)
+          and other.random_length() <= 12
+          and @stays_within(other, @budget) {
+        result.advice is not none
+      }
+    }
+  }
+
   places: Places = @template.places(@confusables)
   plan = sizing.plan(places, @daily, @lifetime, @budget)
   proof {
+    promised_by_places(self, places, plan.day)
     if plan.given is some(given) { assessed_by_places(self, @template, given, plan.day) }
     match plan.advice {
       none => {}

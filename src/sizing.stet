@@ -5,7 +5,7 @@ import ./chance { Chance }
 import ./odds { Live, Odds, is_within }
 import ./sounds { Place, Sounds, weights_of }
 import ./volumes { Day, Lifetime, Volumes, live_on }
-import ./work { Allowance }
+import ./work { Allowance, have_weights, odds_estimate }
 
 // A template's random places.
 pub type Places = List<Place> where it.size > 0
@@ -40,6 +40,26 @@ pub data Plan { day: Day, given: Assessment?, advice: Advice? }
 pub spec fn none_within(places: Places, longest: Int, live: Int, budget: Chance) -> Bool {
   every length in 1..=longest { not is_within(resized(places, length), live, budget) }
 }
+
+// Whether there are at most `most` live codes with no confusable characters, or a tenth as many
+// with confusable groups of two and five.
+spec fn is_in_reach(places: Places, live: Int, most: Int) -> Bool {
+  have_weights(places, [1, 2, 5])
+    and (10 * live <= most or (have_weights(places, [1]) and live <= most))
+}
+
+// The jobs that are never refused. Many larger ones aren't either.
+pub spec fn are_odds_promised(places: Places, live: Int) -> Bool {
+  places.size <= 12
+    and have_weights(places, [1, 2, 5])
+    and (is_in_reach(places, live, 150_000) or live > weights_of(places).size)
+}
+
+pub spec fn is_advice_promised(places: Places, live: Int, budget: Chance) -> Bool {
+  is_in_reach(places, live, 40_000) and not none_within(places, 12, live, budget)
+}
+
+pub spec fn is_ample(allowance: Allowance) -> Bool { allowance.left >= 15_000_000_000 }
 
 // The search and the given template each get the whole allowance, so that either can be answered
 // without the other.
@@ -81,6 +101,14 @@ pub fn plan(
     every length: Int { none_within(places, length, result.day.live, budget) }
   }
 
+  claim if is_ample(allowance) and are_odds_promised(places, result.day.live) {
+    result.given is not none
+  }
+
+  claim if is_ample(allowance) and is_advice_promised(places, result.day.live, budget) {
+    result.advice is not none
+  }
+
   day = volumes.riskiest_day(daily, lifetime)
   advice: Advice? = advise(places, day.live, budget, allowance) catch work.TooLarge(_) { none }
   if advice is some(:shortest(found)) {
@@ -99,13 +127,20 @@ pub fn plan(
 
 fn assess(places: Places, live: Live, allowed: Allowance) -> Assessment {
   claim if succeeds { result.is_exact(places, live) }
+  spec is_promised = is_ample(allowed) and are_odds_promised(places, live)
+  claim if is_promised { succeeds }
 
   var heard = Sounds(), allowance = allowed
-  for place in places {
+  for at, place in places {
+    invariant heard.places == places[..at]
+    invariant if is_promised { allowance.left >= allowed.left - 500_000 * at }
+
+    proof if is_promised { work_of_length(places, heard, live) }
     allowance.spend(work.of_adding(heard, place))
     heard.add_place(place)
   }
 
+  proof if is_promised { work_of_length(places, heard, live) }
   allowance.check(work.of_odds(heard, live))
   Assessment { sounds: heard, odds: odds.of(heard, live) }
 }
@@ -122,6 +157,9 @@ fn advise(places: Places, live: Live, budget: Chance, allowed: Allowance) -> Adv
     every length: Int { none_within(places, length, live, budget) }
   }
 
+  spec is_promised = is_ample(allowed) and is_advice_promised(places, live, budget)
+  claim if is_promised { succeeds }
+
   if budget.is_zero() and live >= 2 {
     prove every longest: Int { none_within(places, longest, live, budget) } by {
       zero_is_out_of_reach(places, longest, live, budget)
@@ -135,7 +173,10 @@ fn advise(places: Places, live: Live, budget: Chance, allowed: Allowance) -> Adv
     decreases allowance.left
     invariant length >= 0 and heard.places == resized(places, length)
     invariant none_within(places, length, live, budget)
+    invariant if is_promised { allowance.left >= allowed.left - 1_250_000_000 * length }
 
+    prove if is_promised { length < 12 }
+    proof if is_promised { work_of_length(places, heard, live) }
     place = places[min(length, places.size - 1)]
     if length >= places.size and place.size == 1 {
       prove every longest: Int { none_within(places, longest, live, budget) } by {
@@ -148,6 +189,7 @@ fn advise(places: Places, live: Live, budget: Chance, allowed: Allowance) -> Adv
     allowance.spend(work.of_adding(heard, place))
     heard.add_place(place)
     length += 1
+    proof if is_promised { work_of_length(places, heard, live) }
 
     // Longer codes only take more work, so there's no use in going on past one that's too large.
     allowance.check(work.of_odds(heard, live))
@@ -165,8 +207,12 @@ fn odds_within(heard: Sounds, live: Live, budget: Chance, edit allowance: Allowa
 
   claim if succeeds and result is some(found) { found.are_exact(weights_of(heard.places), live) }
 
+  // With its trials on fewer codes, it takes at most half as much again as the odds alone.
+  spec most = 3 * odds_estimate(heard, live) / 2
   claim allowance.left <= old allowance.left
+  claim if old allowance.left >= most { succeeds and allowance.left >= old allowance.left - most }
 
+  proof work.a_third_of_the_codes(heard, live)
   proof odds.fewer_codes_are_safer(heard.places, live / 3, live, budget)
 
   // A third of the codes take a ninth of the work, and are enough to rule out most lengths.

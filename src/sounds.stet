@@ -39,6 +39,10 @@ pub spec fn copies(weight: Int, count: Int) -> [Int] {
   if count <= 0 { [] } else { copies(weight, count - 1) + [weight] }
 }
 
+pub spec fn have_different_weights(groups: [Group]) -> Bool {
+  groups.all_distinct(group => group.weight.value())
+}
+
 // There are far too many sounds to list, but they have few different weights, and the odds depend
 // on nothing else.
 pub type Sounds {
@@ -48,8 +52,8 @@ pub type Sounds {
   pub readonly sound_count: Integer,
 }
   claim is_permutation(ungrouped(@groups), weights_of(@places))
-  claim @groups.size >= 1
-  claim @code_count.value() == weights_of(@places).sum()
+  claim @groups.size >= 1 and have_different_weights(@groups)
+  claim 1 <= @code_count.value() == weights_of(@places).sum()
   claim @sound_count.value() == weights_of(@places).size
 
 // Returns the sounds of a template with no random places, which has a single code.
@@ -79,13 +83,16 @@ pub fn Sounds.add_place(edit self, place: Place) {
 
 fn multiply(groups: [Group], place: Place) -> List<Group> {
   claim is_permutation(ungrouped(result), products(ungrouped(groups), place))
+  claim have_different_weights(result)
 
   var merged = List<Group>()
   for done, factor in place {
+    invariant have_different_weights(merged)
     invariant is_permutation(ungrouped(merged), products(ungrouped(groups), place[..done]))
 
     spec earlier = products(ungrouped(groups), place[..done])
     for at, group in groups {
+      invariant have_different_weights(merged)
       invariant is_permutation(ungrouped(merged), earlier + scaled(ungrouped(groups[..at]), factor))
 
       spec added = copies(group.weight.value() * factor, group.count.value())
@@ -105,8 +112,10 @@ fn merge(edit groups: List<Group>, take added: Group) {
     ungrouped(old groups) + copies(old added.weight.value(), old added.count.value()),
   )
 
+  claim if have_different_weights(old groups) { have_different_weights(groups) }
+
   spec before = groups
-  match groups.find_where(group => group.weight == added.weight) {
+  match groups.find_where(group => group.weight.compare(added.weight) == 0) {
     some(at) => {
       groups[at].count = groups[at].count.add(added.count)
       proof merging_keeps_weights(before, groups, at, added)

@@ -6,6 +6,7 @@ import ./characters { Alphabet, Confusables }
 import ./codes
 import ./odds { Odds }
 import ./sounds { Place, weights_of }
+import ./work
 
 pub table Problem | message: Str {
   no_wildcard     | "the template has no random character: write # for a digit, ? for a capital or * for one from the alphabet"
@@ -59,6 +60,15 @@ spec fn wildcards(pieces: [Piece]) -> [Wildcard] {
 // Whether `places` has the weights of the template's random characters.
 pub spec fn Template.has_places(self, places: [Place], confusables: Confusables) -> Bool {
   are_places(places, wildcards(@pieces), @alphabet, confusables)
+}
+
+// Whether each random character has at most 36 choices, and each of its sounds is shared by one of
+// the `allowed` numbers of them.
+pub spec fn Template.has_weights(self, allowed: [Int], confusables: Confusables) -> Bool {
+  every wildcard in wildcards(@pieces) {
+    weights = confusables.weights(wildcard.chars(@alphabet))
+    weights.sum() <= 36 and every weight in weights { allowed.has(weight) }
+  }
 }
 
 spec fn are_places(

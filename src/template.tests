@@ -29,3 +29,11 @@ test "a template grows at its last random character, and shrinks from the end" {
   expect [1, 2, 3, 5].map(length => template.resized(length).text())
     == ["BK-?-/7", "BK-??-/7", "BK-??-#/7", "BK-??-###/7"]
 }
+
+// The claims about which jobs are never refused suppose this of them.
+test "the groups in README.md give each sound one, two or five characters" {
+  template = Template.parse("#?*", Alphabet.parse("0-9A-Z"))
+  places = template.places(Confusables.parse("0O,1I,MN,FS,BDPTV"))
+  expect places.map(place => place.sum()) == [10, 26, 36]
+  expect places.all(place => place.all(weight => weight is 1 | 2 | 5))
+}

@@ -3,9 +3,11 @@
 // The unit is about one pass of big-number arithmetic over one 64-bit word, or 3 ns. Nothing here
 // reads a clock, so the same input is accepted or refused on every machine. The estimates are big
 // numbers, since a job that's refused may be far too large for an Int.
+part proofs/work
+
 import big { Integer }
 import ./odds { Live }
-import ./sounds { Place, Sounds, weights_of }
+import ./sounds { Place, Sounds, Weight, copies, products, scaled, ungrouped, weights_of }
 
 // What it costs to allocate and free a few big numbers, whatever their size.
 const overhead = 50
@@ -24,9 +26,27 @@ pub fn Allowance.spend(edit self, work: Integer) {
   @left -= work.to_int() else panic("it's within the allowance")
 }
 
+// Whether a code fits in one word, and the sounds have at most `groups` different weights.
+pub spec fn is_small(heard: Sounds, groups: Int) -> Bool {
+  heard.groups.size <= groups and big.bit_size(heard.code_count.value()) <= 64
+}
+
+pub spec fn odds_estimate(heard: Sounds, live: Int) -> Int {
+  bits = big.bit_size(heard.code_count.value())
+  ((live + 2) * bits * (bits.ceil_div(64) + 1) / 256 + overhead) * heard.groups.size * live
+}
+
+// Whether each place has at most 36 characters, and each of its sounds has one of these weights.
+pub spec fn have_weights(places: [Place], allowed: [Int]) -> Bool {
+  every place in places {
+    place.sum() <= 36 and every weight in place { allowed.has(weight) }
+  }
+}
+
 // Each of the place's sounds meets each group, and then searches the new groups.
 pub fn of_adding(heard: Sounds, place: Place) -> Integer {
   claim result.value() >= 1
+  claim if is_small(heard, 91) and place.size <= 36 { result.value() <= 500_000 }
 
   groups = heard.groups.size
   Integer.from_int(place.size)
@@ -37,13 +57,20 @@ pub fn of_adding(heard: Sounds, place: Place) -> Integer {
 // Each live code updates a number for each group, and makes it one code longer. On average that
 // number has `bits / 64 * (live + 2) / 2` words, and takes `(words + 1) / 2` passes.
 pub fn of_odds(heard: Sounds, live: Live) -> Integer {
-  claim result.value() >= 0
+  claim 0 <= result.value() <= odds_estimate(heard, live)
+  claim if live > weights_of(heard.places).size { result.value() == 0 }
 
   if heard.are_outnumbered_by(live) { return Integer.from_int(0) }
   bits = bits_per_code(heard)
   words = bits.ceil_div(64)
   update = Integer.from_int(live).add_int(2).mul_int(bits).mul_int(words + 1).shr(8)
+  prove big.power(2, 8) == 256
+  prove update.value() == (live + 2) * bits * (words + 1) / 256
   update.add_int(overhead).mul_int(heard.groups.size).mul_int(live)
 }
 
-fn bits_per_code(heard: Sounds) -> Int { heard.code_count.magnitude.bit_length() }
+fn bits_per_code(heard: Sounds) -> Int {
+  claim result == big.bit_size(heard.code_count.value())
+
+  heard.code_count.magnitude.bit_length()
+}

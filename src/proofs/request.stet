@@ -95,3 +95,34 @@ proof fn no_length_by_places(request: Request, places: Places, busiest: Day) {
     shorter_by_places(request, places, other.random_length(), busiest)
   }
 }
+
+proof fn promised_by_places(request: Request, places: Places, busiest: Day) {
+  require request.template.has_places(places, request.confusables), request.is_busiest(busiest)
+  claim places.size == request.template.random_length()
+  claim codes.distinguishable(request.template.codes(), request.confusables)
+    == weights_of(places).size
+  claim if request.is_plain() {
+    have_weights(places, [1]) and have_weights(places, [1, 2, 5])
+  }
+
+  claim if request.is_ordinary() { have_weights(places, [1, 2, 5]) }
+  claim every other: Template {
+    if other.is_resized(request.template)
+        and other.random_length() <= 12
+        and request.stays_within(other, request.budget) {
+      not none_within(places, 12, busiest.live, request.budget)
+    }
+  } by {
+    resized_by_places(request, places, other, busiest)
+  }
+
+  template.places_count_codes(request.template, places, request.confusables)
+  if request.is_ordinary() {
+    template.places_have_weights(request.template, places, [1, 2, 5], request.confusables)
+  }
+
+  if request.is_plain() {
+    template.unconfused_weights(request.template, request.confusables)
+    template.places_have_weights(request.template, places, [1], request.confusables)
+  }
+}

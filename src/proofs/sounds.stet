@@ -1,7 +1,7 @@
 // Why grouping sounds by weight neither loses nor invents any.
 part of sounds
 
-proof fn products_totals(weights: [Int], place: [Weight]) {
+pub proof fn products_totals(weights: [Int], place: [Weight]) {
   claim products(weights, place).size == weights.size * place.size
   claim products(weights, place).sum() == weights.sum() * place.sum()
 

@@ -162,3 +162,22 @@ proof fn every_reading_agrees(chars: [Char], start: [Piece]) {
 spec fn appears_in(chars: [Char], part: [Char], at: Int) -> Bool {
   0 <= at and at + part.size <= chars.size and chars[at..at + part.size] == part
 }
+
+pub proof fn places_have_weights(
+  template: Template,
+  places: [Place],
+  allowed: [Int],
+  confusables: Confusables,
+) {
+  require template.has_places(places, confusables), template.has_weights(allowed, confusables)
+  claim work.have_weights(places, allowed)
+}
+
+pub proof fn unconfused_weights(template: Template, confusables: Confusables) {
+  require confusables.groups.is_empty(), template.alphabet.chars.size <= 36
+  claim template.has_weights([1], confusables)
+
+  characters.unconfused_weights(confusables, Alphabet.digits())
+  characters.unconfused_weights(confusables, Alphabet.capitals())
+  characters.unconfused_weights(confusables, template.alphabet)
+}
