@@ -42,7 +42,16 @@ Every code is taken to be drawn at random, with each character of an alphabet as
 
 All odds are worked out and compared as exact fractions, and only rounded to be printed. `--fractions` prints them in full.
 
-The work grows with the square of the live codes, and what would take more than a minute or two is refused. That allows about 150,000 live codes with no confusable characters, and about 20,000 with `0O,1I,MN,FS,BDPTV`. If only a part of the report is too large, the rest is still printed.
+The work grows with the square of the live codes, and what would take more than a minute or two is refused. If only a part of the report is too large, the rest is still printed. The limit also depends on the template and the budget, since they decide how many lengths have to be worked out in full.
+
+| Live codes | With no confusable characters | With `0O,1I,MN,FS,BDPTV` |
+|-|-:|-:|
+| The whole report, for `******` and a budget of 1% | 150,000 | 20,000 |
+| The same, with a budget of 0.1% | 130,000 | 15,000 |
+| Your template's odds, always, if it has up to 12 random characters | 150,000 | 15,000 |
+| The shortest length, always, if it has up to 12 random characters | 40,000 | 4,000 |
+
+The last two rows are for the default alphabet, or with no confusable characters, for any alphabet of up to 36.
 
 It exits with 0 if it recommends a length, even when your own template is over the budget. It exits with 1 if no length is within the budget, 2 for a mistake in the input and 3 if the job is too large for exact work.
 

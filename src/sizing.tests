@@ -60,6 +60,30 @@ test "a long search is refused, even if each length takes little work" {
   expect plan([lopsided], [2], 1, Chance.of(9, 10), Allowance { left: 100_000 }).advice is none
 }
 
+// Both the work and a small chance grow with the square of the live codes. So a tenth of the codes,
+// with a hundredth of the allowance and of the budget, go through the same search as the real job.
+fn is_answered_to_scale(place: Place, live: Live, one_in: Int) -> Bool {
+  allowance = Allowance { left: Allowance {}.left / 100 }
+  result = plan(List.filled(6, place), [live / 10], 1, Chance.of(1, 100 * one_in), allowance)
+  result.given is not none and result.advice is not none
+}
+
+// slow/limits.sh runs these at their real size.
+test "the limit on exact work is where README.md says" {
+  set_time_limit(120s)
+  plain: Place = List.filled(36, 1)
+  expect is_answered_to_scale(plain, 150_000, 100)
+  expect not is_answered_to_scale(plain, 200_000, 100)
+  expect is_answered_to_scale(plain, 130_000, 1000)
+  expect not is_answered_to_scale(plain, 150_000, 1000)
+
+  confusable: Place = List<sounds.Weight>.filled(23, 1) + [2, 2, 2, 2, 5]
+  expect is_answered_to_scale(confusable, 20_000, 100)
+  expect not is_answered_to_scale(confusable, 30_000, 100)
+  expect is_answered_to_scale(confusable, 15_000, 1000)
+  expect not is_answered_to_scale(confusable, 20_000, 1000)
+}
+
 type Few = Int where 1 <= it <= 4
 type SmallPlace = List<Few> where 2 <= it.size <= 4
 type Week = List<Few> where 1 <= it.size <= 7

@@ -30,6 +30,13 @@ report = run(0, "*######", "1000", "-l", "1", "-b", "2%", "-c", "0O", "--fractio
 sets = sum(math.comb(10**6, k) * 2**k * math.comb(34 * 10**6, 1000 - k) for k in range(1001))
 assert collision_chances(report) == [1 - Fraction(math.factorial(1000) * sets, (36 * 10**6) ** 1000)]
 
+# The most codes with confusable characters that are sure of a recommendation, at the longest length.
+# Collisions are so rare there that taking the pairs to be independent is right to four digits.
+report = run(0, "******", "4000", "-l", "1", "-b", "0.000001%", "-c", "0O,1I,MN,FS,BDPTV")
+chance = math.comb(4000, 2) * ((23 + 4 * 2**2 + 5**2) / 36**2) ** 12
+assert "Length:           12 characters" in report
+assert f"Collision chance: about {100 * chance:.10f}%" in report
+
 # The most days, with the busiest one last.
 with open("days", "w") as days:
     days.write("3\n" * 999_999 + "4\n")
