@@ -150,6 +150,14 @@ test "it exits with 2 for a mistake in the input" with scenarios {
       ("'#' 5 -l 0 -b 1%", "--lifetime: has to be at least 1 (see --help)"),
       ("'#' 5 -l 1 -b 0.5", "--budget has to be a chance from 0% to 100%, such as 0.1% or 1/1000"),
       ("'*' 5 -l 1 -b 1% -a ABA", "the alphabet has A twice"),
+      ("'*' 5 -l 1 -b 1% -a ''", "the alphabet is empty"),
+      ("'*' 5 -l 1 -b 1% -a 'A B'", "the alphabet can't have spaces or control characters"),
+      ("'*' 5 -l 1 -b 1% -a Z-A", "Z-A isn't a rising range within 0-9, A-Z or a-z"),
+      (
+        "'*' 5 -l 1 -b 1% -a A-C-E",
+        "a dash in the alphabet has to be in a range, or come first or last",
+      ),
+      ("'*' 5 -l 1 -b 1% -c 'A\u{1b}'", "a control character can't be confusable"),
       ("'*' 5 -l 1 -b 1% -c 0,O", "0 has nothing to be confused with: write groups, as in 0O,1IL"),
       ("BK-XXXX 5 -l 1 -b 1%", template.Problem.no_wildcard.message),
     ] {

@@ -12,9 +12,20 @@ from fractions import Fraction
 
 def sound_weights(alphabets, groups):
     """Lists every code, and returns how many there are of each sound."""
-    sound = {char: group[0] for group in groups for char in group}
+    sound = {char: frozenset(char) for char in "".join(alphabets + groups)}
+    for group in groups:
+        linked = frozenset().union(*(sound[char] for char in group))
+        sound.update((char, linked) for char in linked)
     codes = itertools.product(*alphabets)
-    return list(Counter(tuple(sound.get(char, char) for char in code) for code in codes).values())
+    return list(Counter(tuple(sound[char] for char in code) for code in codes).values())
+
+
+def resized(pieces, length):
+    """Drops random characters from the end of a template, or repeats the last one."""
+    random_at = [at for at, piece in enumerate(pieces) if piece in "#?*"]
+    kept = [piece for at, piece in enumerate(pieces) if at not in random_at[length:]]
+    last = random_at[-1]
+    return kept[:last] + [pieces[last]] * (length - len(random_at)) + kept[last:]
 
 
 def chances_all_differ(weights, most):
@@ -40,20 +51,26 @@ def check_chance(shown, exact):
         error = abs(Fraction(number) - 100 * exact)
         assert 0 < exact < 1 and (error == 0) == (word == "exactly")
         assert error <= Fraction(1, 2 * 10 ** len(number.partition(".")[2]))
+        one_in = f" (1 in {math.floor(1 / exact + Fraction(1, 2)):,})"
+        assert shown.partition("%")[2] == (one_in if exact <= Fraction(1, 10) else "")
 
 
 def check_case(rng):
     alphabet = "".join(rng.sample("0159OIBD", rng.randint(3, 5)))
-    groups = rng.sample(["0O", "1I", "59", "BD"], rng.randint(0, 4))
-    wildcards = rng.choice(["*", "**", "****", "#*", "?*", "*#"])
+    groups = rng.sample(["0O", "1I", "59", "BD", "OQ", "QB", "I7L"], rng.randint(0, 4))
+    given = list(rng.choice(["*", "**", "****", "#*", "?*", "*#"]))
+    for fixed in rng.sample(["0", "O", "-", "é", " ", "\\#", "\\*", "\\\\"], rng.randint(0, 4)):
+        given.insert(rng.randint(0, len(given)), fixed)
     volumes = [rng.randint(0, 3) for _ in range(rng.randint(1, 6))]
     lifetime = rng.randint(1, 4)
     budget = Fraction(1, rng.randint(1, 8))
-    arguments = ["B0-" + wildcards, *map(str, volumes), "-l", str(lifetime), "-a", alphabet]
+    arguments = ["-l", str(lifetime), "-a", alphabet]
     arguments += ["-b", f"1/{budget.denominator}", "-c", ",".join(groups)]
     arguments += rng.choice([[], ["--fractions"]])
+    arguments += ["--", "".join(given), *map(str, volumes)]
     print(arguments)
-    report = subprocess.check_output([os.environ["PROGRAM"], *arguments], text=True)
+    result = subprocess.run([os.environ["PROGRAM"], *arguments], capture_output=True, text=True)
+    report = result.stdout
 
     live = Counter()
     for day, volume in enumerate(volumes, 1):
@@ -63,21 +80,37 @@ def check_case(rng):
     riskiest = min(day for day in live if live[day] == most)
     assert report.startswith(f"Riskiest day: day {riskiest}, with {most} live code")
 
-    def all_differ(template):
+    def weights(template):
         alphabets = {"#": "0123456789", "?": "ABCDEFGHIJKLMNOPQRSTUVWXYZ", "*": alphabet}
-        places = [alphabets.get(char, char) for char in "B0-" + template]
-        return chances_all_differ(sound_weights(places, groups), most)
+        return sound_weights([alphabets.get(piece, piece[-1]) for piece in template], groups)
+
+    def all_differ(template):
+        return chances_all_differ(weights(template), most)
 
     def is_within_budget(template):
         chances = all_differ(template)
         return all(1 - chances[count] <= budget for count in live.values())
 
-    resized = ((wildcards + wildcards[-1] * n)[:n] for n in itertools.count(1))
-    shortest = next(filter(is_within_budget, resized))
-    assert ("Your template is within" in report) == is_within_budget(wildcards)
+    def random_pieces(template):
+        return [piece for piece in template if piece in "#?*"]
 
-    templates = [wildcards] if shortest == wildcards else [wildcards, shortest]
-    assert re.findall(r"Template: +B0-(.*)", report) == templates
+    def check_row(label, value_of):
+        assert re.findall(f"  {label + ':':18}(.*)", report) == list(map(value_of, templates))
+
+    can_grow = len(weights(random_pieces(given)[-1:])) > 1
+    lengths = itertools.count(1) if can_grow else range(1, len(random_pieces(given)) + 1)
+    shortest = next(filter(is_within_budget, (resized(given, n) for n in lengths)), None)
+    assert result.returncode == (0 if shortest else 1), result
+    assert ("Your template is within" in report) == is_within_budget(given)
+    assert ("Your template is over" in report) != is_within_budget(given)
+
+    templates = [given] if shortest in (given, None) else [given, shortest]
+    check_row("Template", "".join)
+    check_row("Possible codes", lambda template: f"{sum(weights(template)):,}")
+    check_row("Distinguishable", lambda template: f"{len(weights(template)):,}")
+    assert re.findall(r"Length: +(\d+) characters?, (\d+) random", report) == [
+        (str(len(template)), str(len(random_pieces(template)))) for template in templates
+    ]
     collisions = re.findall(r"Collision chance: +(.*)", report)
     retries = re.findall(r"Retry chance: +(.*)", report)
     assert len(collisions) == len(retries) == len(templates)
