@@ -74,6 +74,7 @@ fn read_request(options: Options) -> Request {
     result.template.is_spelled(options.template)
       and result.template.alphabet == Alphabet.parse(options.alphabet)
       and Chance.parse(options.budget) == result.budget
+      and result.confusables == Confusables.parse(options.confusable.join(","))
       and result.lifetime == options.lifetime
   }
 
