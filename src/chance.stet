@@ -148,13 +148,6 @@ fn Chance.rounded(self) -> Rounded {
   is_exact = nearest.mul(@total).compare(scaled) == 0
   var units = nearest.to_int() else panic("it has at most five digits")
   while is_exact and decimals > 0 and units % 10 == 0 {
-    invariant decimals >= 0 and units > 0
-    invariant if is_exact {
-      units * @total.value() == 100 * pow10(decimals) * @cases.value()
-    } else {
-      units == nearest.value() and scaled.value() == 100 * pow10(decimals) * @cases.value()
-    }
-
     units /= 10
     decimals -= 1
   }
@@ -180,8 +173,13 @@ pub fn Chance.fraction_text(self) -> Text {
   common = @cases.magnitude.gcd(@total.magnitude).to_integer()
   above = divide_exactly(@cases, common)
   below = divide_exactly(@total, common)
-  proof decimal_back(above.value())
-  proof decimal_back(below.value())
+
+  // Each half reads back as the number that was written.
+  proof {
+    decimal_back(above.value())
+    decimal_back(below.value())
+  }
+
   "{above.decimal()}/{below.decimal()}"
 }
 

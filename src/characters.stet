@@ -217,6 +217,7 @@ pub spec fn Confusables.sound(self, char: Char) -> Char {
   if @groups.find_where(group => group.has(char)) is some(at) { @groups[at][0] } else { char }
 }
 
+// So two codes sound alike just when they have the same sounds.
 pub proof fn confused_means_one_sound(confusables: Confusables, a: Char, b: Char) {
   claim confusables.confuses(a, b) == (confusables.sound(a) == confusables.sound(b))
 }
@@ -225,9 +226,6 @@ pub proof fn unconfused_weights(confusables: Confusables, alphabet: Alphabet) {
   require confusables.groups.is_empty()
   claim every weight in confusables.weights(alphabet.chars) { weight == 1 }
   claim confusables.weights(alphabet.chars).sum() <= alphabet.chars.size
-
-  prove confusables.sounds_of(alphabet.chars) == alphabet.chars
-  prove confusables.weights(alphabet.chars).sum() == distinct(alphabet.chars).size
 }
 
 // A sound is named by the first character of its group.

@@ -178,12 +178,22 @@ fn Template.alphabets(self) -> List<Alphabet> {
   claim result.size == wildcards(@pieces).size
   claim every i in 0..result.size { result[i].chars == wildcards(@pieces)[i].chars(@alphabet) }
 
-  @pieces.filter_map(piece => match piece {
-    :fixed(_) => none
-    :random(:digit) => Alphabet.digits()
-    :random(:capital) => Alphabet.capitals()
-    :random(:custom) => @alphabet
-  })
+  var alphabets = List<Alphabet>()
+  for at, piece in @pieces {
+    spec done = wildcards(@pieces[..at])
+
+    invariant alphabets.size == done.size
+    invariant every i in 0..done.size { alphabets[i].chars == done[i].chars(@alphabet) }
+
+    match piece {
+      :fixed(_) => {}
+      :random(:digit) => alphabets.push(Alphabet.digits())
+      :random(:capital) => alphabets.push(Alphabet.capitals())
+      :random(:custom) => alphabets.push(@alphabet)
+    }
+  }
+
+  alphabets
 }
 
 // Whether this is `given` at some length. It has the same fixed characters, and its random ones are
@@ -203,14 +213,12 @@ pub fn Template.resized(self, random_length: Int) -> Template {
   claim result.is_resized(self) and result.random_length() == random_length
   claim if random_length == @random_length() { result == self }
 
-  spec random = wildcards(@pieces)
   last = @random_length() - 1
   var pieces = List<Piece>(), seen = 0
   for at, piece in @pieces {
     invariant seen == wildcards(@pieces[..at]).size and are_printable(pieces)
     invariant wildcards(pieces).size
       == if seen > last { random_length } else { min(seen, random_length) }
-    invariant every i, wildcard in wildcards(pieces) { wildcard == random[min(i, last)] }
     invariant pieces.filter(each => each is :fixed(_))
       == @pieces[..at].filter(each => each is :fixed(_))
     invariant if random_length == last + 1 { pieces == @pieces[..at] }

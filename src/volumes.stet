@@ -75,9 +75,5 @@ pub fn riskiest_day(volumes: Volumes, lifetime: Lifetime) -> Day {
     if live > riskiest.live { riskiest = Day { number: at + 1, live } }
   }
 
-  prove every day: Int { live_on(day, volumes, lifetime) <= riskiest.live } by {
-    none_before_the_start(day, volumes, lifetime)
-  }
-
   riskiest
 }

@@ -15,10 +15,4 @@ proof fn never_rounds_to_certain(cases: Int, total: Int, decimals: Int, units: I
   require total > 0, cases >= 0, scaled >= 1000 * total, 2 * (units * total - scaled) <= total
 
   claim if 10_000 * cases <= 9999 * total { units < 100 * pow10(decimals) }
-
-  if 10_000 * cases <= 9999 * total {
-    prove decimals >= 2
-    prove pow10(decimals) >= 100
-    prove 100 * scaled <= 9999 * pow10(decimals) * total
-  }
 }

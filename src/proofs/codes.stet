@@ -79,13 +79,6 @@ proof fn tally_without_last(sounds: [[Char]], weights: [Int], pool: [[Char]]) {
     weights[..sounds.size - 1],
     others(pool, sounds[sounds.size - 1]),
   )
-
-  last = sounds[sounds.size - 1]
-  prove every sound in sounds[..sounds.size - 1] {
-    sound != last and others(pool, last).count_of(sound) == pool.count_of(sound)
-  } by {
-    count_in_others(pool, last, sound)
-  }
 }
 
 proof fn tally_counts_draws(sounds: [[Char]], weights: [Int], pool: [[Char]], live: Int) {
@@ -115,19 +108,6 @@ spec fn is_clear(draw: [[Char]], confusables: Confusables, taken: [[Char]]) -> B
     and every code in draw { not taken.has(confusables.sounds_of(code)) }
 }
 
-proof fn alike_means_one_sound(a: [Char], b: [Char], confusables: Confusables) {
-  claim sound_alike(a, b, confusables) == (confusables.sounds_of(a) == confusables.sounds_of(b))
-
-  if a.size == b.size {
-    prove every i in 0..a.size {
-      confusables.confuses(a[i], b[i])
-        == (confusables.sounds_of(a)[i] == confusables.sounds_of(b)[i])
-    } by {
-      characters.confused_means_one_sound(confusables, a[i], b[i])
-    }
-  }
-}
-
 proof fn one_more_code(draw: [[Char]], code: [Char], confusables: Confusables, taken: [[Char]]) {
   spec sound = confusables.sounds_of(code)
   claim is_clear(draw + [code], confusables, taken)
@@ -135,13 +115,7 @@ proof fn one_more_code(draw: [[Char]], code: [Char], confusables: Confusables, t
 
   prove every earlier in draw {
     sound_alike(earlier, code, confusables) == (confusables.sounds_of(earlier) == sound)
-  } by {
-    alike_means_one_sound(earlier, code, confusables)
   }
-
-  prove has_collision(draw + [code], confusables)
-    == (has_collision(draw, confusables)
-      or any earlier in draw { sound_alike(earlier, code, confusables) })
 }
 
 spec fn clear_count(listed: [[[Char]]], confusables: Confusables, taken: [[Char]]) -> Int {

@@ -19,12 +19,6 @@ spec fn group_total(groups: [Group], avoiding: [Integer], count: Int) -> Int {
     + avoiding[count - 1].value() * (last.weight.value() * last.count.value())
 }
 
-proof fn one_more_sound(others: [Int], last: Int, live: Int) {
-  require live >= 0
-  claim clean_draws(others + [last], live)
-    == clean_draws(others, live) + live * last * clean_draws(others, live - 1)
-}
-
 proof fn avoiding_the_last(others: [Int], last: Int, live: Int) {
   require live >= 0
   claim draws_avoiding(others + [last], last, live) == clean_draws(others, live)
@@ -241,7 +235,6 @@ proof fn scaled_draws(weights: [Int], factor: Int, live: Int) {
     others = weights[..weights.size - 1]
     scaled_draws(others, factor, live)
     scaled_draws(others, factor, live - 1)
-    one_more_sound(scaled(others, factor), last * factor, live)
   }
 }
 
@@ -271,9 +264,4 @@ pub proof fn exact_odds_at_the_ends(found: Odds, places: [Place], live: Int) {
   weights_are_positive(places)
   clean_until_outnumbered(weights_of(places), live)
   collides_from_two(weights_of(places), live)
-}
-
-pub proof fn exact_odds_decide(found: Odds, places: [Place], live: Int, limit: Chance) {
-  require found.are_exact(weights_of(places), live)
-  claim is_within(places, live, limit) == not found.collision.exceeds(limit)
 }

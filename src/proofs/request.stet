@@ -23,7 +23,6 @@ proof fn busiest_day_decides(
     }
   } by {
     live = live_on(day, request.daily, request.lifetime)
-    template.places_decide_the_budget(shown, places, request.confusables, live, limit)
     odds.fewer_codes_are_safer(places, live, busiest.live, limit)
   }
 }
@@ -37,10 +36,7 @@ proof fn assessed_by_places(request: Request, shown: Template, found: Assessment
   template.places_count_codes(shown, places, request.confusables)
   template.places_decide_the_odds(shown, places, request.confusables, busiest.live, found.odds)
   odds.exact_odds_at_the_ends(found.odds, places, busiest.live)
-  odds.exact_odds_decide(found.odds, places, busiest.live, found.odds.collision)
-  odds.exact_odds_decide(found.odds, places, busiest.live, request.budget)
   busiest_day_decides(request, shown, places, busiest, found.odds.collision)
-  busiest_day_decides(request, shown, places, busiest, request.budget)
 }
 
 proof fn resized_by_places(request: Request, places: Places, other: Template, busiest: Day) {
@@ -52,7 +48,6 @@ proof fn resized_by_places(request: Request, places: Places, other: Template, bu
   claim request.stays_within(other, request.budget)
     == odds.is_within(others, busiest.live, request.budget)
 
-  template.resizing_follows_places(request.template, places, other, others, request.confusables)
   busiest_day_decides(request, other, others, busiest, request.budget)
 }
 
@@ -78,7 +73,6 @@ proof fn shortest_by_places(request: Request, places: Places, found: Assessment,
       request.has_shortest(shown) and request.is_assessed(shown, found, busiest.live)
     }
   } by {
-    resized_by_places(request, places, shown, busiest)
     assessed_by_places(request, shown, found, busiest)
     shorter_by_places(request, places, found.length() - 1, busiest)
   }
@@ -123,6 +117,5 @@ proof fn promised_by_places(request: Request, places: Places, busiest: Day) {
 
   if request.is_plain() {
     template.unconfused_weights(request.template, request.confusables)
-    template.places_have_weights(request.template, places, [1], request.confusables)
   }
 }

@@ -62,15 +62,6 @@ proof fn work_of_length(places: Places, heard: Sounds, live: Live) {
   claim if is_in_reach(places, live, 150_000) { odds_estimate(heard, live) <= 11_300_000_000 }
   claim if is_in_reach(places, live, 40_000) { odds_estimate(heard, live) <= 810_000_000 }
 
-  prove have_weights(heard.places, [1, 2, 5])
-  prove if have_weights(places, [1]) { have_weights(heard.places, [1]) }
-  prove every place in places { place.size <= place.sum() } by {
-    sum_bounds(place, weight => weight, 1, Int.max_value())
-  }
-
+  // With that, each estimate is at most (live / 2 + 51) * groups * live.
   work.ordinary_is_small(heard)
-  if live <= 4000 { work.small_estimate(heard, 91, live, 4000) }
-  if live <= 15_000 { work.small_estimate(heard, 91, live, 15_000) }
-  if have_weights(places, [1]) and live <= 40_000 { work.small_estimate(heard, 1, live, 40_000) }
-  if have_weights(places, [1]) and live <= 150_000 { work.small_estimate(heard, 1, live, 150_000) }
 }

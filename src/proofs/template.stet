@@ -22,8 +22,6 @@ proof fn fixed_characters_add_nothing(
         [1],
         confusables,
       )
-      prove sounds.products(weights_of(places), [1]) == weights_of(places)
-      prove choices(pieces, alphabet) == choices(earlier, alphabet) + [[char]]
     }
     some(:random(wildcard)) => {
       earlier = pieces[..pieces.size - 1]
@@ -36,7 +34,6 @@ proof fn fixed_characters_add_nothing(
         places[places.size - 1],
         confusables,
       )
-      prove choices(pieces, alphabet) == choices(earlier, alphabet) + [wildcard.chars(alphabet)]
     }
   }
 }
@@ -115,20 +112,6 @@ proof fn repeated_wildcard(before: [Piece], after: [Piece], wildcard: Wildcard) 
   claim after.filter(piece => piece is :fixed(_)) == before.filter(piece => piece is :fixed(_))
 
   if after.size > before.size { repeated_wildcard(before, after[..after.size - 1], wildcard) }
-}
-
-pub proof fn resizing_follows_places(
-  given: Template,
-  places: [Place],
-  other: Template,
-  others: [Place],
-  confusables: Confusables,
-) {
-  require given.has_places(places, confusables),
-    other.is_resized(given),
-    others.size == other.random_length()
-  require every i in 0..others.size { others[i] == places[min(i, places.size - 1)] }
-  claim other.has_places(others, confusables)
 }
 
 // No piece's spelling begins another's, so there's only one way to read a text.

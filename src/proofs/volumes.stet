@@ -11,7 +11,3 @@ proof fn next_day(day: Int, volumes: [Volume], lifetime: Lifetime) {
       + issued_on(day, volumes)
       - issued_on(day - lifetime, volumes)
 }
-
-proof fn none_before_the_start(day: Int, volumes: [Volume], lifetime: Lifetime) {
-  claim if day < 1 { live_on(day, volumes, lifetime) == 0 }
-}

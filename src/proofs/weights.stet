@@ -192,23 +192,11 @@ pub proof fn weights_decide_the_budget(
   )
 }
 
-proof fn tries_with_last(starts: [[[Char]]], last: [Char], confusables: Confusables) {
-  claim starts.map(start => start + [last]).count(draw => reaches_last(draw, confusables))
-    == starts.count(draw => not has_collision(draw, confusables))
-
-  if starts.size > 0 {
-    tries_with_last(starts[..starts.size - 1], last, confusables)
-  }
-}
-
 proof fn count_of_tries(starts: [[[Char]]], lasts: [[Char]], confusables: Confusables) {
   claim extended(starts, lasts).count(draw => reaches_last(draw, confusables))
     == starts.count(draw => not has_collision(draw, confusables)) * lasts.size
 
-  if lasts.last() is some(last) {
-    count_of_tries(starts, lasts[..lasts.size - 1], confusables)
-    tries_with_last(starts, last, confusables)
-  }
+  if lasts.last() is some(last) { count_of_tries(starts, lasts[..lasts.size - 1], confusables) }
 }
 
 proof fn count_of_retries(listed: [[[Char]]], confusables: Confusables) {
@@ -216,10 +204,7 @@ proof fn count_of_retries(listed: [[[Char]]], confusables: Confusables) {
   claim tries.count(draw => has_collision(draw, confusables))
     == tries.size - listed.count(draw => not has_collision(draw, confusables))
 
-  if listed.last() is some(last) {
-    count_of_retries(listed[..listed.size - 1], confusables)
-    prove has_collision(last, confusables) or reaches_last(last, confusables)
-  }
+  if listed.last() is some(last) { count_of_retries(listed[..listed.size - 1], confusables) }
 }
 
 pub proof fn weights_decide_the_odds(

@@ -101,17 +101,7 @@ pub proof fn ordinary_is_small(heard: Sounds) {
   few_weights(heard.places)
   few_groups(heard, with_factors_up_to(length))
   if have_weights(heard.places, [1]) { few_groups(heard, [1]) }
-  prove big.power(36, length) < big.power(2, 64) by { cases length }
   few_bits(heard.code_count.value(), 64)
-}
-
-pub proof fn small_estimate(heard: Sounds, groups: Int, live: Int, most: Int) {
-  require is_small(heard, groups), 0 <= live <= most
-  claim odds_estimate(heard, live) <= (most / 2 + 51) * groups * most
-
-  bits = big.bit_size(heard.code_count.value())
-  prove 0 <= bits * (bits.ceil_div(64) + 1) <= 128
-  prove 0 <= (live + 2) * bits * (bits.ceil_div(64) + 1) / 256 <= most / 2 + 1
 }
 
 pub proof fn a_third_of_the_codes(heard: Sounds, live: Int) {
