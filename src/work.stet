@@ -57,8 +57,9 @@ pub fn of_adding(heard: Sounds, place: Place) -> Integer {
 // Each live code updates a number for each group, and makes it one code longer. On average that
 // number has `bits / 64 * (live + 2) / 2` words, and takes `(words + 1) / 2` passes.
 pub fn of_odds(heard: Sounds, live: Live) -> Integer {
-  claim 0 <= result.value() <= odds_estimate(heard, live)
-  claim if live > weights_of(heard.places).size { result.value() == 0 }
+  claim result.value() >= 0
+  claim result.value()
+    == if live > weights_of(heard.places).size { 0 } else { odds_estimate(heard, live) }
 
   if heard.are_outnumbered_by(live) { return Integer.from_int(0) }
   bits = bits_per_code(heard)
