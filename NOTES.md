@@ -11,7 +11,8 @@
 3. The recommended length meets my budget on every day, and no shorter one does.
 4. When live codes outnumber the distinguishable ones, the collision chance is exactly one. Otherwise it's never shown as certain, and a possible collision is never shown as impossible.
 5. A code counts on every day that it's live and on no other, and no day is riskier than the one that's reported.
-6. If my volumes are too large for exact work, I'm told so. I never get a guess, or a run that doesn't end.
+6. If my volumes are too large for exact work, I'm told so. I never get a guess, or a run that doesn't end. A job of a size that README.md promises is never refused.
+7. The template that I copy from the report is the one whose odds I was shown, and "within" or "over" is true of mine.
 
 ## Other rules
 - The riskiest day is the first one with the most live codes, even if a collision is already certain on an earlier day.

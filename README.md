@@ -56,11 +56,30 @@ The last two rows are for the default alphabet, or with no confusable characters
 It exits with 0 if it recommends a length, even when your own template is over the budget. It exits with 1 if no length is within the budget, 2 for a mistake in the input and 3 if the job is too large for exact work.
 
 ## What's proved, and what's tested
-The proofs start from the daily volumes, and from how many characters share each sound in each random position. For every answer that isn't refused as too large, they show that:
-- The collision and retry chances are exactly those given by a plain count of the ways to draw codes that all sound different.
+The proofs go from your template, confusable groups and budget to the text of the report. They measure it against a list of every code that the template can make, fixed characters included, and of every way to draw the live ones. Those definitions are in src/codes.stet and src/request.stet. The proofs hold for every run that doesn't crash or run out of memory.
+
+**The odds,** wherever they aren't refused as too large:
+- Two characters are confused just when a chain of your groups links them, and two codes collide just when they're the same or differ only in such characters. Fixed characters add nothing.
+- The collision and retry chances are exactly those of that list of draws.
 - The collision chance is exactly one just when live codes outnumber the distinguishable ones, and zero just when there are fewer than two.
 - No day has more live codes than the riskiest day, or a higher collision chance.
-- The recommended length meets the budget on every day, and no shorter one does.
-- If it says that no length is within the budget, none is.
 
-The rest is only tested: reading the input, merging confusable characters, leaving fixed characters out of the odds, writing the recommended template, rounding and printing, and which jobs are refused and how long the others take. The tests also compare that plain count with trying every possible draw, and the built program with a model that lists every code. That each chance lies between 0 and 1 is also checked at run time.
+**The report:**
+- It says "within" if your template meets the budget on every day, and "over" if it doesn't. The budget is the number that you wrote.
+- The template that it recommends meets the budget on every day, and no shorter length does. It has all of your fixed characters, and the chances under it are its own. If you copy it back with the same `--alphabet`, it's read as the same template.
+- If it says that no length is within the budget, none is.
+- A chance is shown as impossible or certain only if it is, and no percentage is rounded to 0 or 100. A percentage is "exactly" right, "about" right to at least four digits, or truly "over 99.99%".
+
+**The limit:**
+- Working out the odds and writing the report always come to an end.
+- A job in the last two rows of the table above is never refused. With those templates, nor are the odds once live codes outnumber the distinguishable ones, however many there are. For the right-hand column, the proof supposes that each sound has one, two or five characters. That those groups give that is only tested.
+
+**Checked on every call:** that each chance lies between 0 and 1, and that what `--fractions` cancels really divides both halves. Given that check, the fraction is proved to equal the chance. That it's in lowest terms is only tested.
+
+**Only tested:**
+- Reading the options and the volumes, splitting `--confusable` at commas and spaces, which characters `#`, `?` and `--alphabet` stand for, and which input is a mistake.
+- Where the fixed characters stand among the random ones in a recommended template.
+- Printing the riskiest day, the budget, the lengths, the counts of codes, "1 in N" and the notes, and the numbers of the exit codes.
+- The first two rows of the table, and that larger jobs are refused. The tests run those with a tenth of the codes and a hundredth of the limit, and slow/limits.sh runs them at full size. How long a job takes is only checked there.
+
+The tests also compare the built program with a separate model that lists every code.
