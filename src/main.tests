@@ -166,6 +166,15 @@ test "it exits with 2 for a mistake in the input" with scenarios {
   })
 }
 
+test "a comma in the alphabet is refused, and isn't drawn as one more character" with scenarios {
+  with_tool(() => {
+    refusal =
+      refused(2, "the alphabet can't have a comma: write it with no separators, as in A-Z0-9")
+    expect run_command("'******' 7000 -l 1 -b 1% -a A-Z,0-9") == refusal
+    expect run_command("'*' 2 -l 1 -b 60% -a ',.;' -c ',.;'") == refusal
+  })
+}
+
 test "it exits with 3 for volumes that are too large to add up" with scenarios {
   with_tool(() => {
     expect run_command("'#' 1000000000001 -l 1 -b 1%")
