@@ -41,6 +41,25 @@ test "a group of one character, or with a control character, is refused" {
   expect Confusables.parse(each("0,O", "00")) fails :lone_confusable('0')
 }
 
+fn chars_where(is_wanted: fn(Char) -> Bool) -> List<Char> {
+  var chars = List<Char>()
+  for code in 0..=0x10ffff {
+    if Char.of(u32(code)) is some(char) and is_wanted(char) { chars.push(char) }
+  }
+
+  chars
+}
+
+test "every character that an alphabet can have can be listed as confusable" {
+  never_merged = chars_where(char => {
+    alphabet = Alphabet.parse("A{char}") catch _ { return false }
+    confusables = Confusables.parse("A{char}") catch _ { return true }
+    confusables.merge(alphabet) != [2]
+  })
+
+  expect never_merged == []
+}
+
 type Letter = a | b | c | d | e | f
 
 test "two characters have one sound just if a chain of pairs links them" (
