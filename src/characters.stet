@@ -5,6 +5,7 @@ pub type Problem =
   | empty_alphabet
   | unreadable
   | unreadable_confusable
+  | comma
   | repeated(Char)
   | bad_range(first: Char, last: Char)
   | stray_dash
@@ -15,6 +16,7 @@ pub fn Problem.message(self) -> Text {
     :empty_alphabet => "the alphabet is empty"
     :unreadable => "the alphabet can't have spaces or control characters"
     :unreadable_confusable => "a control character can't be confusable"
+    :comma => "the alphabet can't have a comma: write it with no separators, as in A-Z0-9"
     :repeated(char) => "the alphabet has {char} twice"
     :bad_range(first, last) => "{first}-{last} isn't a rising range within 0-9, A-Z or a-z"
     :stray_dash => "a dash in the alphabet has to be in a range, or come first or last"
@@ -38,6 +40,9 @@ pub fn Alphabet.parse(text: Str) -> Alphabet {
   written = text.char_list()
   if written.is_empty() { fail Problem.empty_alphabet }
   if written.any(char => char.is_space() or char.is_unsafe_to_print()) { fail Problem.unreadable }
+
+  // Commas separate confusable groups, so one that's drawn couldn't be listed in a group.
+  if written.has(',') { fail Problem.comma }
 
   var chars = Set<Char>(), at = 0
   while at < written.size {
