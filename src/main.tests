@@ -175,6 +175,21 @@ test "a comma in the alphabet is refused, and isn't drawn as one more character"
   })
 }
 
+test "an invisible character or a separate accent is refused, and isn't counted" with scenarios {
+  with_tool(() => {
+    for (arguments, code) in [
+      ("-a AB\u{200b}", "200B"),
+      ("-a AE\u{301}", "0301"),
+      ("-a AEÉ -c EE\u{301}", "0301"),
+    ] {
+      expect run_command("'*' 3 -l 1 -b 80% {arguments}") == refused(
+        2,
+        "U+{code} is invisible or only a part of a character, so it can't be drawn or confused",
+      )
+    }
+  })
+}
+
 test "it exits with 3 for volumes that are too large to add up" with scenarios {
   with_tool(() => {
     expect run_command("'#' 1000000000001 -l 1 -b 1%")
