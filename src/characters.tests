@@ -1,3 +1,5 @@
+import unicode
+
 fn spelled(alphabet: Str) -> Text {
   Alphabet.parse(alphabet).chars.map(char => "{char}").join("")
 }
@@ -58,6 +60,42 @@ test "every character that an alphabet can have can be listed as confusable" {
   })
 
   expect never_merged == []
+}
+
+// How many characters a person sees in the text.
+fn seen_count(text: Str) -> Int {
+  parts = unicode.graphemes(text).list()
+  parts.count(part => unicode.display_width(part) > 0 and unicode.trim(part) != "")
+}
+
+test "an alphabet or a group has just the characters that a person sees in it" {
+  set_time_limit(120s)
+  miscounted = chars_where(char => {
+    // Besides a letter, these are a half of a flag, an emoji and the start of a Korean syllable.
+    ["A{char}", "{char}A", "\u{1f1e6}{char}", "\u{1f44d}{char}", "\u{1100}{char}"].any(text => {
+      alphabet: Alphabet? = Alphabet.parse(text) catch _ { none }
+      groups: List<List<Char>> = Confusables.parse(text).groups catch _ { [] }
+      seen = seen_count(text)
+      (alphabet is some(read) and read.chars.size != seen)
+        or groups.any(group => group.size != seen)
+    })
+  })
+
+  expect miscounted.first_items(5) == []
+}
+
+test "an alphabet can have the letters and digits of any script, and symbols" {
+  refused = chars_where(char => {
+    if not (unicode.is_upper(char) or unicode.is_lower(char) or unicode.is_digit(char)) {
+      return false
+    }
+
+    _ = Alphabet.parse("{char}") catch _ { return true }
+    false
+  })
+
+  expect refused == []
+  expect spelled("中あ가بก€+👍") == "中あ가بก€+👍"
 }
 
 type Letter = a | b | c | d | e | f
