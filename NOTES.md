@@ -23,6 +23,7 @@
 - Capital and small letters are different sounds, unless they're listed as confusable. The report has a note for confusable characters that are never drawn.
 - Confusion is followed through a character that's never drawn, so `0O,OQ` merges 0 and Q in an alphabet with no O.
 - A confusable group of one character is refused. So is an alphabet that repeats a character, has a space or a comma, or has a range that isn't within 0-9, A-Z or a-z. Control characters are refused everywhere.
+- In an alphabet or a confusable group, each character has to be one visible Unicode code point. A zero-width space, an accent that's written apart from its letter and a flag are refused. A template's fixed text may have them, and its length counts each code point.
 - With no live codes the retry chance is 0, and when they outnumber the distinguishable ones it's 1.
 - A percentage has four significant digits, and says "exactly" only if nothing was rounded. A chance of up to 10% is also given as "1 in N", with N rounded.
 - More than 1,000,000,000,000 codes in a day, or more than 1,000,000 days, is refused as too large, with no report.

@@ -1,10 +1,12 @@
 // The characters that codes are drawn from, and those that listeners confuse.
+import unicode
 import ./sounds { Place, Weight }
 
 pub type Problem =
   | empty_alphabet
   | unreadable
   | unreadable_confusable
+  | incomplete(Char)
   | comma
   | repeated(Char)
   | bad_range(first: Char, last: Char)
@@ -16,11 +18,28 @@ pub fn Problem.message(self) -> Text {
     :empty_alphabet => "the alphabet is empty"
     :unreadable => "the alphabet can't have spaces or control characters"
     :unreadable_confusable => "a control character can't be confusable"
+    :incomplete(char) =>
+      "U+{Int(char).hex(4).upper_ascii()} is invisible or only a part of a character, "
+        + "so it can't be drawn or confused"
     :comma => "the alphabet can't have a comma: write it with no separators, as in A-Z0-9"
     :repeated(char) => "the alphabet has {char} twice"
     :bad_range(first, last) => "{first}-{last} isn't a rising range within 0-9, A-Z or a-z"
     :stray_dash => "a dash in the alphabet has to be in a range, or come first or last"
     :lone_confusable(char) => "{char} has nothing to be confused with: write groups, as in 0O,1IL"
+  }
+}
+
+// Whether a person sees this code point as one character, wherever it stands. One that can join a
+// neighbor, such as an accent or a half of a flag, also joins a copy of itself.
+fn is_complete(char: Char) -> Bool {
+  unicode.char_width(char) > 0
+    and not (char.is_space() or unicode.is_default_ignorable(char))
+    and unicode.grapheme_count("{char}{char}") == 2
+}
+
+fn check_complete(chars: [Char]) {
+  for char in chars {
+    if not is_complete(char) { fail Problem.incomplete(char) }
   }
 }
 
@@ -40,6 +59,7 @@ pub fn Alphabet.parse(text: Str) -> Alphabet {
   written = text.char_list()
   if written.is_empty() { fail Problem.empty_alphabet }
   if written.any(char => char.is_space() or char.is_unsafe_to_print()) { fail Problem.unreadable }
+  check_complete(written)
 
   // Commas separate confusable groups, so one that's drawn couldn't be listed in a group.
   if written.has(',') { fail Problem.comma }
@@ -138,6 +158,7 @@ pub fn Confusables.parse(text: Str) -> Confusables {
     }
 
     if group.any(char => char.is_unsafe_to_print()) { fail Problem.unreadable_confusable }
+    check_complete(group)
     if Set.of(group).keys() is [char] { fail Problem.lone_confusable(char) }
     confusables.add(group)
   }

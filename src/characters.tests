@@ -90,6 +90,8 @@ test "an alphabet can have the letters and digits of any script, and symbols" {
       return false
     }
 
+    // One accent counts as lowercase.
+    if unicode.category(char) is :nonspacing_mark { return false }
     _ = Alphabet.parse("{char}") catch _ { return true }
     false
   })
