@@ -190,6 +190,20 @@ test "an invisible character or a separate accent is refused, and isn't counted"
   })
 }
 
+test "an option that takes one value is refused if it's repeated" with scenarios {
+  with_tool(() => {
+    for (arguments, name) in [
+      ("-f days.txt -f - -l 1 -b 1%", "--volumes-file"),
+      ("5 -a A-Z -a 2-9 -l 1 -b 1%", "--alphabet"),
+      ("5 -l 30 -l 1 -b 1%", "--lifetime"),
+      ("5 -l 1 -b 1% -b 50%", "--budget"),
+    ] {
+      expect run_command("'***' {arguments}", input: "1")
+        == refused(2, "{name} was given twice (see --help)")
+    }
+  })
+}
+
 test "it exits with 3 for volumes that are too large to add up" with scenarios {
   with_tool(() => {
     expect run_command("'#' 1000000000001 -l 1 -b 1%")
