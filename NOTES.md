@@ -18,6 +18,7 @@
 - The riskiest day is the first one with the most live codes, even if a collision is already certain on an earlier day.
 - No codes are live before day 1, and none are issued after the last volume. The report has a note if the volumes cover less than a lifetime.
 - A chance that equals the budget is within it.
+- Only `--confusable` can be given more than once. Any other option that's repeated is refused.
 - A budget without a `%` or a `/` is refused, since 0.5 could be a half or half a percent.
 - A recommended template keeps every fixed character, and has at least one random one. A template with no random character is refused.
 - Capital and small letters are different sounds, unless they're listed as confusable. The report has a note for confusable characters that are never drawn.

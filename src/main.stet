@@ -112,7 +112,7 @@ fn answer(request: Request, notation: report.Notation) -> Outcome {
 }
 
 fn main() -> u8 {
-  options = cli.read<Options>("code-budget") catch e { return cli.report(e) }
+  options = cli.read<Options>("code-budget", reject_repeats: true) catch e { return cli.report(e) }
   notation: report.Notation = if options.fractions { :fraction } else { :percentage }
   outcome = answer(read_request(options), notation) catch refusal {
     return io.report(
