@@ -48,3 +48,20 @@ report = run(3, "****", "1000000000000x1000000", "-l", "1000000", "-b", "1%")
 assert "with 1,000,000,000,000,000,000 live codes" in report
 assert "Collision chance: exactly 1 (certain)" in report
 assert "The shortest length is too large a job" in report
+
+
+def check_endless(piece):
+    """Volumes that never end have to be refused, long before they fill the memory."""
+    command = [os.environ["PROGRAM"], "****", "-f", "-", "-l", "30", "-b", "1%"]
+    program = subprocess.Popen(command, stdin=subprocess.PIPE, stderr=subprocess.PIPE, bufsize=0)
+    try:
+        for _ in range(200):
+            program.stdin.write(piece * (1_000_000 // len(piece)))
+    except BrokenPipeError:
+        assert program.wait() == 3 and b"too large for exact work" in program.stderr.read()
+    else:
+        program.kill()
+        raise AssertionError(f"it's still reading {piece} after 200 MB")
+
+
+check_endless(b"500\n")
