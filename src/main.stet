@@ -9,6 +9,14 @@ import ./request { Request }
 import ./template { Template }
 import ./volumes { Lifetime, Volumes }
 
+// However long the input is, at most 100 MB of it is read.
+claim before io.Reader.read_all(_, max_bytes) {
+  max_bytes <= 100_000_000 and not io.Reader.read_all called
+}
+
+claim never uses files except [io.reader_or_stdin, io.Reader.read_all]
+claim never uses Stdin except [io.reader_or_stdin, io.Reader.read_all]
+
 // Sizes random codes by the exact chance that two live ones sound alike.
 data Options {
   template: Text,  // as in 'BK-??####': # is a digit, ? a capital and * one from the alphabet

@@ -64,4 +64,5 @@ def check_endless(piece):
         raise AssertionError(f"it's still reading {piece} after 200 MB")
 
 
-check_endless(b"500\n")
+for piece in [b"500\n", b"\n", b"0", b"\0"]:
+    check_endless(piece)
