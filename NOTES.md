@@ -27,5 +27,5 @@
 - In an alphabet or a confusable group, each character has to be one visible Unicode code point. A zero-width space, an accent that's written apart from its letter and a flag are refused. A template's fixed text may have them, and its length counts each code point.
 - With no live codes the retry chance is 0, and when they outnumber the distinguishable ones it's 1.
 - A percentage has four significant digits, and says "exactly" only if nothing was rounded. A chance of up to 10% is also given as "1 in N", with N rounded.
-- More than 1,000,000,000,000 codes in a day, or more than 1,000,000 days, is refused as too large, with no report.
+- More than 1,000,000,000,000 codes in a day, more than 1,000,000 days or more than 100,000,000 bytes of volumes is refused as too large, with no report.
 - Whether a job is too large depends only on the input, and not on the machine's speed.

@@ -54,6 +54,9 @@ fn too_large(reason: Str) -> Refusal {
   Refusal { outcome: :too_large, message: "too large for exact work: {reason}" }
 }
 
+// This leaves room for a line of 100 bytes on each day.
+const max_file_bytes = 100 * volumes.max_days
+
 fn read_volumes(options: Options) -> Volumes {
   text = match options.volumes_file {
     none => options.daily.join(" ")
@@ -62,7 +65,14 @@ fn read_volumes(options: Options) -> Volumes {
         fail bad_input("give volumes or --volumes-file, but not both")
       }
 
-      bytes = io.reader_or_stdin(file.path()).read_all() catch e { fail bad_input("{e}") }
+      bytes = io.reader_or_stdin(file.path()).read_all(max_file_bytes) catch e {
+        if e.reason is :too_large {
+          fail too_large("over {max_file_bytes.with_commas()} bytes of volumes")
+        }
+
+        fail bad_input("{e}")
+      }
+
       bytes.utf8_lossy().trim_prefix("\u{feff}")
     }
   }

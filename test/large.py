@@ -43,6 +43,14 @@ with open("days", "w") as days:
 report = run(0, "****", "-f", "days", "-l", "30", "-b", "1%")
 assert report.startswith("Riskiest day: day 1,000,000, with 91 live codes\n")
 
+# The largest file, and one more byte.
+with open("days", "w") as days:
+    days.write(f"{3:98}\r\n" * 999_999 + f"{4:98}\r\n")
+assert run(0, "****", "-f", "days", "-l", "30", "-b", "1%") == report
+with open("days", "a") as days:
+    days.write("\n")
+assert run(3, "****", "-f", "days", "-l", "30", "-b", "1%") == ""
+
 # The most live codes. Their collision is certain, and the search for a length is refused.
 report = run(3, "****", "1000000000000x1000000", "-l", "1000000", "-b", "1%")
 assert "with 1,000,000,000,000,000,000 live codes" in report
