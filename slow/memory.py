@@ -14,4 +14,10 @@ def check(exit_code, template, alphabet, groups):
 
 
 letters = "".join(chr(0x4E00 + at) for at in range(10_000))
-check(3, "*" * 20_000, letters, "")
+pairs = ",".join(letters[at : at + 2] for at in range(0, len(letters), 2))
+
+# Memory mustn't grow with the product of any two arguments. Only the longest template is too large.
+templates = [(0, "*"), (0, "X" * 20_000 + "*"), (0, "#?*" * 300), (3, "*" * 20_000)]
+for exit_code, template in templates:
+    for groups in ["", pairs]:
+        check(exit_code, template, letters, groups)
