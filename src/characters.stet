@@ -1,6 +1,6 @@
 // The characters that codes are drawn from, and those that listeners confuse.
 import unicode
-import ./sounds { Place, Weight }
+import ./sounds { Weight, Weights }
 
 pub type Problem =
   | empty_alphabet
@@ -204,7 +204,7 @@ spec fn overlap(a: [Char], b: [Char]) -> Bool {
 }
 
 // Returns what a place that's drawn from `alphabet` sounds like.
-pub fn Confusables.merge(self, alphabet: Alphabet) -> Place {
+pub fn Confusables.merge(self, alphabet: Alphabet) -> Weights {
   claim result == @weights(alphabet.chars)
 
   var weights = Map<Char, Int>()

@@ -4,7 +4,7 @@ fn spelled(alphabet: Str) -> Text {
   Alphabet.parse(alphabet).chars.map(char => "{char}").join("")
 }
 
-fn weights(alphabet: Str, confusable: Str) -> Place {
+fn weights(alphabet: Str, confusable: Str) -> Weights {
   Confusables.parse(confusable).merge(Alphabet.parse(alphabet))
 }
 

@@ -1,10 +1,12 @@
-fn sounds_of(places: [Place]) -> Sounds {
+import ./sounds { Weights }
+
+fn sounds_of(places: [Weights]) -> Sounds {
   var all = Sounds()
-  for place in places { all.add_place(place) }
+  for place in places { all.add_place(Frozen.of(place)) }
   all
 }
 
-fn fractions(places: [Place], live: Live) -> Text {
+fn fractions(places: [Weights], live: Live) -> Text {
   odds = of(sounds_of(places), live)
   "{odds.collision.fraction_text()} {odds.retry.fraction_text()}"
 }
@@ -31,7 +33,7 @@ test "a collision is certain once the codes outnumber the sounds, and not before
 }
 
 // Lists the sound of every code, as the index of its sound in each place.
-fn every_code(places: [Place]) -> List<Text> {
+fn every_code(places: [Weights]) -> List<Text> {
   var codes: List<Text> = [""]
   for place in places {
     var longer = List<Text>()
@@ -59,7 +61,7 @@ fn tried_draws(codes: [Text], edit heard: List<Text>, left: Int) -> Int {
   count
 }
 
-const small_places: List<Place> = [[1], [3], [1, 1], [2, 1], [1, 2, 1], [3, 2]]
+const small_places: List<Weights> = [[1], [3], [1, 1], [2, 1], [1, 2, 1], [3, 2]]
 
 test "the odds match a count of every possible draw" {
   places = [small_places[each(0..6)], small_places[each(0..6)]]

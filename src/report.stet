@@ -126,7 +126,8 @@ pub fn notes(request: Request) -> List<Text> {
     )
   }
 
-  unused = confusables.groups.flat_map(group => group).filter(char => not given.can_draw(char))
+  drawn = given.drawn_chars()
+  unused = confusables.groups.flat_map(group => group).filter(char => not drawn.has(char))
   if not unused.is_empty() {
     listed = unused.map(char => "{char}").join(" ")
     lines.push("Note: these are listed as confusable, but are never drawn: {listed}")

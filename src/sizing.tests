@@ -1,7 +1,11 @@
-const digit: Place = List.filled(10, 1)
+import ./sounds { Weights }
 
-fn advised(places: Places, live: Live, budget: Chance) -> Text {
-  match plan(places, [live], 1, budget).advice {
+const digit: Weights = List.filled(10, 1)
+
+fn places_of(weights: [Weights]) -> Places { weights.map(place => Frozen.of(place)) }
+
+fn advised(places: [Weights], live: Live, budget: Chance) -> Text {
+  match plan(places_of(places), [live], 1, budget).advice {
     some(:shortest(found)) => "{found.length()}"
     some(:zero_budget) => "zero budget"
     some(:single_sound) => "single sound"
@@ -15,7 +19,7 @@ test "a chance that equals the budget is within it" {
 }
 
 test "a template that's longer than it needs to be is shortened" {
-  result = plan(List.filled(8, digit), [2], 1, Chance.of(1, 100))
+  result = plan(places_of(List.filled(8, digit)), [2], 1, Chance.of(1, 100))
   expect result.given?.odds.collision.fraction_text() == "1/100000000"
   expect result.advice is some(:shortest(found)) and found.length() == 2
 }
@@ -38,46 +42,54 @@ test "no length is recommended if none meets the budget" {
 }
 
 test "volumes that are too large are refused before any long work" {
-  result = plan(List.filled(19, digit), [each(1_000_000, volumes.max_volume)], 1, Chance.of(1, 2))
+  result = plan(
+    places_of(List.filled(19, digit)),
+    [each(1_000_000, volumes.max_volume)],
+    1,
+    Chance.of(1, 2),
+  )
   expect result.given is none and result.advice is none
 }
 
 test "outnumbered sounds take no work, however large the volume" {
-  result = plan([digit, digit], [volumes.max_volume], 1, Chance.of(1, 2))
+  result = plan(places_of([digit, digit]), [volumes.max_volume], 1, Chance.of(1, 2))
   expect result.given?.odds.collision.is_one() == true
   expect result.advice is none
 }
 
 test "a template that's too long to assess still gets advice" {
-  result = plan(List.filled(1000, digit), [2], 1, Chance.of(1, 100), Allowance { left: 10_000 })
+  result =
+    plan(places_of(List.filled(1000, digit)), [2], 1, Chance.of(1, 100), Allowance { left: 10_000 })
   expect result.given is none
   expect result.advice is some(:shortest(found)) and found.length() == 2
 }
 
 test "a long search is refused, even if each length takes little work" {
-  lopsided: Place = [1000, 1]
+  lopsided: Weights = [1000, 1]
   expect advised([lopsided], 2, Chance.of(9, 10)) == "53"
-  expect plan([lopsided], [2], 1, Chance.of(9, 10), Allowance { left: 100_000 }).advice is none
+  expect plan(places_of([lopsided]), [2], 1, Chance.of(9, 10), Allowance { left: 100_000 }).advice
+    is none
 }
 
 // Both the work and a small chance grow with the square of the live codes. So a tenth of the codes,
 // with a hundredth of the allowance and of the budget, go through the same search as the real job.
-fn is_answered_to_scale(place: Place, live: Live, one_in: Int) -> Bool {
+fn is_answered_to_scale(place: Weights, live: Live, one_in: Int) -> Bool {
   allowance = Allowance { left: Allowance {}.left / 100 }
-  result = plan(List.filled(6, place), [live / 10], 1, Chance.of(1, 100 * one_in), allowance)
+  result =
+    plan(places_of(List.filled(6, place)), [live / 10], 1, Chance.of(1, 100 * one_in), allowance)
   result.given is not none and result.advice is not none
 }
 
 // slow/limits.sh runs these at their real size.
 test "the limit on exact work is where README.md says" {
   set_time_limit(120s)
-  plain: Place = List.filled(36, 1)
+  plain: Weights = List.filled(36, 1)
   expect is_answered_to_scale(plain, 150_000, 100)
   expect not is_answered_to_scale(plain, 200_000, 100)
   expect is_answered_to_scale(plain, 130_000, 1000)
   expect not is_answered_to_scale(plain, 150_000, 1000)
 
-  confusable: Place = List<sounds.Weight>.filled(23, 1) + [2, 2, 2, 2, 5]
+  confusable: Weights = List<sounds.Weight>.filled(23, 1) + [2, 2, 2, 2, 5]
   expect is_answered_to_scale(confusable, 20_000, 100)
   expect not is_answered_to_scale(confusable, 30_000, 100)
   expect is_answered_to_scale(confusable, 15_000, 1000)
@@ -112,10 +124,9 @@ test "the advice is the first length that meets the budget on every day" (
   one_in: u8,
 ) {
   budget = Chance.of(1, Int(one_in) + 1)
-  repeated: Place = last.map(weight => Int(weight))
-  given: Places = [first.map(weight => Int(weight)), repeated]
+  given = places_of([first.map(weight => Int(weight)), last.map(weight => Int(weight))])
   var places: List<Place> = [given[0]]
-  while not meets_budget(places, daily, lifetime, budget) { places.push(repeated) }
+  while not meets_budget(places, daily, lifetime, budget) { places.push(given[1]) }
 
   result = plan(given, daily.map(volume => Int(volume)), lifetime, budget)
   some(:shortest(found)) = result.advice else panic("some length meets the budget")

@@ -8,9 +8,12 @@ import big { Integer }
 
 pub type Weight = Int where it >= 1
 
-// One random position in a code, as the weights of its sounds. A digit whose 5 and 9 are confused
-// is [1, 1, 1, 1, 1, 2, 1, 1, 1].
-pub type Place = List<Weight> where it.size > 0
+// The weights of an alphabet's sounds. The digits, if 5 and 9 are confused, have
+// [1, 1, 1, 1, 1, 2, 1, 1, 1].
+pub type Weights = List<Weight> where it.size > 0
+
+// One random position in a code. It's shared, since a template may use a large alphabet many times.
+pub type Place = Frozen<Weights>
 
 // Lists the weight of every sound. A code's sound is one sound from each of its places.
 pub spec fn weights_of(places: [Place]) -> [Int] {

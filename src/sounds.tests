@@ -1,6 +1,6 @@
-fn sounds_of(places: [Place]) -> Sounds {
+fn sounds_of(places: [Weights]) -> Sounds {
   var sounds = Sounds()
-  for place in places { sounds.add_place(place) }
+  for place in places { sounds.add_place(Frozen.of(place)) }
   sounds
 }
 
@@ -15,7 +15,7 @@ test "sounds of the same weight share a group" {
 }
 
 test "counts may be larger than an Int" {
-  sounds = sounds_of(List<Place>.filled(20, [5, 5]))
+  sounds = sounds_of(List<Weights>.filled(20, [5, 5]))
   expect sounds.described() == ["1048576 of weight 95367431640625"]
   expect "{sounds.code_count}" == "100000000000000000000"
 }

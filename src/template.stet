@@ -167,33 +167,29 @@ pub fn Template.random_length(self) -> Int { @pieces.count(piece => piece is :ra
 pub fn Template.places(self, confusables: Confusables) -> List<Place> {
   claim @has_places(result, confusables)
 
-  @alphabets().map(alphabet => confusables.merge(alphabet))
-}
-
-pub fn Template.can_draw(self, char: Char) -> Bool {
-  @alphabets().any(alphabet => alphabet.chars.has(char))
-}
-
-fn Template.alphabets(self) -> List<Alphabet> {
-  claim result.size == wildcards(@pieces).size
-  claim every i in 0..result.size { result[i].chars == wildcards(@pieces)[i].chars(@alphabet) }
-
-  var alphabets = List<Alphabet>()
+  by_wildcard = Wildcard.all.map(wildcard => Frozen.of(confusables.merge(@alphabet_of(wildcard))))
+  var places = List<Place>()
   for at, piece in @pieces {
-    spec done = wildcards(@pieces[..at])
+    invariant are_places(places, wildcards(@pieces[..at]), @alphabet, confusables)
 
-    invariant alphabets.size == done.size
-    invariant every i in 0..done.size { alphabets[i].chars == done[i].chars(@alphabet) }
-
-    match piece {
-      :fixed(_) => {}
-      :random(:digit) => alphabets.push(Alphabet.digits())
-      :random(:capital) => alphabets.push(Alphabet.capitals())
-      :random(:custom) => alphabets.push(@alphabet)
-    }
+    if piece is :random(wildcard) { places.push(by_wildcard[Int(wildcard)]) }
   }
 
-  alphabets
+  places
+}
+
+// Returns every character that some random place may have.
+pub fn Template.drawn_chars(self) -> Set<Char> {
+  used = Wildcard.all.filter(wildcard => @pieces.has(:random(wildcard)))
+  Set.of(used.flat_map(wildcard => @alphabet_of(wildcard).chars))
+}
+
+fn Template.alphabet_of(self, wildcard: Wildcard) -> Alphabet {
+  match wildcard {
+    :digit => Alphabet.digits()
+    :capital => Alphabet.capitals()
+    :custom => @alphabet
+  }
 }
 
 // Whether this is `given` at some length. It has the same fixed characters, and its random ones are

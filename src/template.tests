@@ -2,7 +2,7 @@ fn parsed(text: Str) -> Template { Template.parse(text, Alphabet.parse("0O1")) }
 
 test "each wildcard has its own alphabet" {
   places = parsed("*#?").places(Confusables.parse("0O,59,BDP"))
-  expect places[0] == [2, 1]
+  expect places[0].value == [2, 1]
   expect places.map(place => (place.sum(), place.size)) == [(3, 2), (10, 9), (26, 24)]
 }
 
