@@ -130,6 +130,13 @@ fn answer(request: Request, notation: report.Notation) -> Outcome {
 }
 
 fn main() -> u8 {
+  // What's answered is the request that the command line makes, in the notation that it asks for.
+  claim before answer(request, written_as) {
+    any cli.read<Options>(_, _, _, _, _) returned given {
+      read_request(given) returned request and (written_as is :fraction) == given.fractions
+    }
+  }
+
   options = cli.read<Options>("code-budget", reject_repeats: true) catch e { return cli.report(e) }
   notation: report.Notation = if options.fractions { :fraction } else { :percentage }
   outcome = answer(read_request(options), notation) catch refusal {

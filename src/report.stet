@@ -110,6 +110,10 @@ fn Notation.write(self, chance: Chance) -> Text {
 fn row(label: Str, value: Str) -> Text {
   claim result.starts_with("  {label}:") and result.ends_with("{value}\n")
 
+  // There's nothing between them that could be read as a part of the value.
+  claim result.size >= label.size + value.size + 4
+  claim every at in label.size + 3..result.size - value.size - 1 { result[at] == ' ' }
+
   "  " + "{label}:".pad_end(18) + "{value}\n"
 }
 
