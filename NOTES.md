@@ -1,9 +1,12 @@
 # Notes
 
 ## Open questions about the spec
-- **Which chance is the "retry odds"?** The spec doesn't define it. Here it's the chance that the last code of the riskiest day sounds like a live one, given that the other live codes all sound different. A system that redraws each clash holds a slightly different mix of codes than that, unless all sounds are equally likely.
-- **Is the budget for each day, or for the whole period?** Here it's for each day: it limits the chance that two of the codes that are live on that day sound alike. The chance of a collision on some day of a long period is higher.
-- **How does a template grow or shrink?** Here it grows by repeating its last random character, and shrinks by dropping random characters from the end. Other templates of the same length aren't tried.
+- **Which chance is the "retry odds"?** The spec doesn't define it. Here it's the chance that the last code of the riskiest day sounds like a live one, given that the other live codes all sound different. A system that redraws each clash holds a slightly different mix of codes than that, unless all sounds are equally likely. For 100 live codes of `**` with `0O,1I,MN,FS,BDPTV`, the report says 19.51%, and a simulation of such a system retries about 20.8% of the time.
+- **Is the budget for each day, or for the whole period?** Here it's for each day: it limits the chance that two of the codes that are live on that day sound alike. The chance of a collision on some day of a long period is higher. With 100 codes a day, README's recommended template has 0.014% on each day, but about 1.3% over a year.
+- **How does a template grow or shrink?** Here it grows by repeating its last random character, and shrinks by dropping random characters from the end. Other templates aren't tried, even shorter ones. For 15,000 live codes and a budget of 1%, `??##` grows to `??########`, though `??????##` is within the budget too.
+- **Should `--alphabet` limit `#` and `?` as well?** Here it only sets `*`, and nothing says so if the template has no `*`. So 2,400 live codes of `??????` with `-a A-HJ-NP-Z` are within 1%, though with those 24 letters they're over it. It could limit them, or add a note.
+- **Should an alphabet be allowed punctuation?** Here it is, apart from commas. So `[A-Z0-9]` has 38 characters, and 7,000 live codes of `******` are within 1%, though with 36 they're over it. Brackets could be refused, or get a note.
+- **Should `--fractions` count toward the limit on work?** Here it doesn't, so it never causes a refusal, but it can turn a job of 20 seconds into one of over two minutes. Counting it would refuse some sizes that README.md promises.
 
 ## Rules that must always hold
 1. The chance that I'm told is the exact one, and not an estimate.
@@ -26,6 +29,6 @@
 - A confusable group of one character is refused. So is an alphabet that repeats a character, has a space or a comma, or has a range that isn't within 0-9, A-Z or a-z. Control characters are refused everywhere.
 - In an alphabet or a confusable group, each character has to be one visible Unicode code point. A zero-width space, an accent that's written apart from its letter and a flag are refused. A template's fixed text may have them, and its length counts each code point.
 - With no live codes the retry chance is 0, and when they outnumber the distinguishable ones it's 1.
-- A percentage has four significant digits, and says "exactly" only if nothing was rounded. A chance of up to 10% is also given as "1 in N", with N rounded.
+- A percentage is rounded to four significant digits, or five if it rounds up to a power of ten, and says "exactly" only if nothing was rounded. A chance of up to 10% is also given as "1 in N", with N rounded.
 - More than 1,000,000,000,000 codes in a day, more than 1,000,000 days or more than 100,000,000 bytes of volumes is refused as too large, with no report.
 - Whether a job is too large depends only on the input, and not on the machine's speed.

@@ -31,8 +31,8 @@ Build it with `stet release -o out/code-budget`, and then:
 | Volumes | The codes issued on each day, from day 1. `500x30` is 500 a day for 30 days. `--volumes-file FILE` reads them from a file, or `-` from standard input. |
 | `--lifetime` | The days that a code is live, including the day that it's issued. |
 | `--budget` | The highest collision chance to allow on any one day, as in `0.1%` or `1/1000`. |
-| `--confusable` | Groups of characters that sound alike. Groups that share a character are merged. |
-| `--alphabet` | What `*` is drawn from, as in `2-9A-HJ-NP-Z`. The default is `0-9A-Z`. |
+| `--confusable` | Groups of characters that sound alike, each written out in full, with no ranges. Groups that share a character are merged. |
+| `--alphabet` | What `*` is drawn from, as in `2-9A-HJ-NP-Z`. The default is `0-9A-Z`. Write no commas or spaces. Any other character stands for itself, even a bracket. It doesn't change `#` or `?`. |
 
 ## What it tells you
 Every code is taken to be drawn at random, with each character of an alphabet as likely as any other. So a sound that several characters share comes up more often.
@@ -40,7 +40,7 @@ Every code is taken to be drawn at random, with each character of an alphabet as
 - **Retry chance:** that the day's last code sounds like a live one and has to be drawn again, given that the others all sound different.
 - **The shortest length:** your template, with its last random character repeated or with random characters dropped from the end.
 
-All odds are worked out and compared as exact fractions, and only rounded to be printed. `--fractions` prints them in full.
+All odds are worked out and compared as exact fractions, and only rounded to be printed. `--fractions` prints them in full. The limit below doesn't count that work, which can add two more minutes to the largest jobs.
 
 The work grows with the square of the live codes, and what would take more than a minute or two is refused. If only a part of the report is too large, the rest is still printed. The limit also depends on the template and the budget, since they decide how many lengths have to be worked out in full.
 
@@ -71,8 +71,8 @@ The proofs go from your template, confusable groups and budget to the text of th
 - A chance is shown as impossible or certain only if it is, and no percentage is rounded to 0 or 100. A percentage is "exactly" right, "about" right to at least four digits, or truly "over 99.99%".
 
 **The limit:**
-- Working out the odds and writing the report always come to an end.
-- A job in the last two rows of the table above is never refused. With those templates, nor are the odds once live codes outnumber the distinguishable ones, however many there are. For the right-hand column, the proof supposes that each sound has one, two or five characters. That those groups give that is only tested.
+- At most 100 MB of volumes is read. Working out the odds and writing the report always come to an end.
+- What the last two rows of the table above promise is never refused, though the other part of the report may be. With those templates, nor are the odds once live codes outnumber the distinguishable ones, for any volumes that are accepted (up to a trillion a day, for a million days). For the right-hand column, the proof supposes that each sound has one, two or five characters. That those groups give that is only tested.
 
 **Checked on every call:** that each chance lies between 0 and 1, and that what `--fractions` cancels really divides both halves. Given that check, the fraction is proved to equal the chance. That it's in lowest terms is only tested.
 
@@ -80,6 +80,6 @@ The proofs go from your template, confusable groups and budget to the text of th
 - Reading the options and the volumes, splitting `--confusable` at commas and spaces, which characters `#`, `?` and `--alphabet` stand for, and which input is a mistake.
 - Where the fixed characters stand among the random ones in a recommended template.
 - Printing the riskiest day, the budget, the lengths, the counts of codes, "1 in N" and the notes, and the numbers of the exit codes.
-- The first two rows of the table, and that larger jobs are refused. The tests run those with a tenth of the codes and a hundredth of the limit, and slow/limits.sh runs them at full size. How long a job takes is only checked there.
+- The first two rows of the table, and that larger jobs are refused. The tests run those with a tenth of the codes and a hundredth of the limit, and slow/limits.sh runs them at full size. How long a job takes is only checked there, and its memory in slow/memory.py.
 
 The tests also compare the built program with a separate model that lists every code.
