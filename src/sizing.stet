@@ -175,6 +175,7 @@ fn advise(places: Places, live: Live, budget: Chance, allowed: Allowance) -> Adv
     invariant none_within(places, length, live, budget)
     invariant if is_promised { allowance.left >= allowed.left - 1_250_000_000 * length }
 
+    // A promised search ends by length 12, so the allowance covers every length that it tries.
     prove if is_promised { length < 12 }
     proof if is_promised { work_of_length(places, heard, live) }
     place = places[min(length, places.size - 1)]

@@ -215,6 +215,8 @@ pub fn Template.resized(self, random_length: Int) -> Template {
     invariant seen == wildcards(@pieces[..at]).size and are_printable(pieces)
     invariant wildcards(pieces).size
       == if seen > last { random_length } else { min(seen, random_length) }
+
+    // Every fixed character so far has been kept.
     invariant pieces.filter(each => each is :fixed(_))
       == @pieces[..at].filter(each => each is :fixed(_))
     invariant if random_length == last + 1 { pieces == @pieces[..at] }
