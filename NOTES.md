@@ -1,12 +1,8 @@
 # Notes
 
 ## Open questions about the spec
-- **Which chance is the "retry odds"?** The spec doesn't define it. Here it's the chance that the last code of the riskiest day sounds like a live one, given that the other live codes all sound different. A system that redraws each clash holds a slightly different mix of codes than that, unless all sounds are equally likely. For 100 live codes of `**` with `0O,1I,MN,FS,BDPTV`, the report says 19.51%, and a simulation of such a system retries about 20.8% of the time.
-- **Is the budget for each day, or for the whole period?** Here it's for each day: it limits the chance that two of the codes that are live on that day sound alike. The chance of a collision on some day of a long period is higher. With 100 codes a day, README's recommended template has 0.014% on each day, but about 1.3% over a year.
-- **How does a template grow or shrink?** Here it grows by repeating its last random character, and shrinks by dropping random characters from the end. Other templates aren't tried, even shorter ones. For 15,000 live codes and a budget of 1%, `??##` grows to `??########`, though `??????##` is within the budget too.
 - **Should `--alphabet` limit `#` and `?` as well?** Here it only sets `*`, and nothing says so if the template has no `*`. So 2,400 live codes of `??????` with `-a A-HJ-NP-Z` are within 1%, though with those 24 letters they're over it. It could limit them, or add a note.
 - **Should an alphabet be allowed punctuation?** Here it is, apart from commas. So `[A-Z0-9]` has 38 characters, and 7,000 live codes of `******` are within 1%, though with 36 they're over it. Brackets could be refused, or get a note.
-- **Should `--fractions` count toward the limit on work?** Here it doesn't, so it never causes a refusal, but it can turn a job of 20 seconds into one of over two minutes. Counting it would refuse some sizes that README.md promises.
 
 ## Rules that must always hold
 1. The chance that I'm told is the exact one, and not an estimate.
@@ -20,15 +16,16 @@
 ## Other rules
 - The riskiest day is the first one with the most live codes, even if a collision is already certain on an earlier day.
 - No codes are live before day 1, and none are issued after the last volume. The report has a note if the volumes cover less than a lifetime.
-- A chance that equals the budget is within it.
+- The budget is for each day, and not for the whole period. A chance that equals it is within it.
 - Only `--confusable` can be given more than once. Any other option that's repeated is refused.
 - A budget without a `%` or a `/` is refused, since 0.5 could be a half or half a percent.
+- A template grows by repeating its last random character, and shrinks by dropping random characters from the end. Other shapes aren't tried, even shorter ones.
 - A recommended template keeps every fixed character, and has at least one random one. A template with no random character is refused.
 - Capital and small letters are different sounds, unless they're listed as confusable. The report has a note for confusable characters that are never drawn.
 - Confusion is followed through a character that's never drawn, so `0O,OQ` merges 0 and Q in an alphabet with no O.
 - A confusable group of one character is refused. So is an alphabet that repeats a character, has a space or a comma, or has a range that isn't within 0-9, A-Z or a-z. Control characters are refused everywhere.
 - In an alphabet or a confusable group, each character has to be one visible Unicode code point. A zero-width space, an accent that's written apart from its letter and a flag are refused. A template's fixed text may have them, and its length counts each code point.
-- With no live codes the retry chance is 0, and when they outnumber the distinguishable ones it's 1.
+- The retry chance is that of the day's last code, given that the others all sound different. With no live codes it's 0, and when they outnumber the distinguishable ones it's 1.
 - A percentage is rounded to four significant digits, or five if it rounds up to a power of ten, and says "exactly" only if nothing was rounded. A chance of up to 10% is also given as "1 in N", with N rounded.
 - More than 1,000,000,000,000 codes in a day, more than 1,000,000 days or more than 100,000,000 bytes of volumes is refused as too large, with no report.
-- Whether a job is too large depends only on the input, and not on the machine's speed.
+- Whether a job is too large depends only on the input, and not on the machine's speed. `--fractions` doesn't count toward the limit on work, so it never causes a refusal.

@@ -30,15 +30,15 @@ Build it with `stet release -o out/code-budget`, and then:
 | Template | `#` is a random digit, `?` a random capital and `*` a random character from the alphabet. Anything else is fixed, as are `\#`, `\?`, `\*` and `\\`. Quote it for the shell. |
 | Volumes | The codes issued on each day, from day 1. `500x30` is 500 a day for 30 days. `--volumes-file FILE` reads them from a file, or `-` from standard input. |
 | `--lifetime` | The days that a code is live, including the day that it's issued. |
-| `--budget` | The highest collision chance to allow on any one day, as in `0.1%` or `1/1000`. |
+| `--budget` | The highest collision chance to allow on any one day, as in `0.1%` or `1/1000`. The chance of a collision on some day of a long period is higher. |
 | `--confusable` | Groups of characters that sound alike, each written out in full, with no ranges. Groups that share a character are merged. |
 | `--alphabet` | What `*` is drawn from, as in `2-9A-HJ-NP-Z`. The default is `0-9A-Z`. Write no commas or spaces. Any other character stands for itself, even a bracket. It doesn't change `#` or `?`. |
 
 ## What it tells you
 Every code is taken to be drawn at random, with each character of an alphabet as likely as any other. So a sound that several characters share comes up more often.
 - **Collision chance:** that at least two of the day's live codes sound alike.
-- **Retry chance:** that the day's last code sounds like a live one and has to be drawn again, given that the others all sound different.
-- **The shortest length:** your template, with its last random character repeated or with random characters dropped from the end.
+- **Retry chance:** that the day's last code sounds like a live one and has to be drawn again, given that the others all sound different. A system that redraws each clash may retry somewhat more often.
+- **The shortest length:** your template, with its last random character repeated or with random characters dropped from the end. Other shapes aren't tried, so `??##` may grow to `??########` where `??????##` would do.
 
 All odds are worked out and compared as exact fractions, and only rounded to be printed. `--fractions` prints them in full. The limit below doesn't count that work, which can add two more minutes to the largest jobs.
 
