@@ -122,6 +122,16 @@ test "it notes confusable characters that are never drawn" with scenarios {
   })
 }
 
+test "it notes what # and ? can draw that the alphabet lacks" with scenarios {
+  with_tool(() => {
+    plain = run_command("'??????' 2400 -l 1 -b 1%").stdout
+    expect plain.contains("Collision chance: about 0.9276% (1 in 108)")
+    expect run_command("'??????' 2400 -l 1 -b 1% -a A-HJ-NP-Z") == CommandResult {
+      stdout: plain + "\nNote: --alphabet only sets *, so your template can still draw: I O\n",
+    }
+  })
+}
+
 test "volumes can come from a file or from standard input" with scenarios {
   with_tool(() => {
     expected = run_command("'####' 3 9 2 2 -l 3 -b 1%")
