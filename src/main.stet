@@ -109,9 +109,10 @@ fn read_request(options: Options) -> Request {
 }
 
 fn answer(request: Request, notation: report.Notation) -> Outcome {
-  // The report is printed first, even if a part of it is refused.
+  // The report is printed first, even if a part of it is refused, and no note is left out.
   claim Console.print.calls.first() is some(call)
     and call.args.t == report.text(request, request.plan(), notation).trim_end()
+  claim every note in report.notes(request) { Console.print("\n{note}") called }
   claim succeeds == (request.plan().given is not none and request.plan().advice is not none)
   claim if succeeds {
     result == if request.has_no_length() { :no_length } else { :sized }

@@ -119,8 +119,25 @@ fn row(label: Str, value: Str) -> Text {
 
 fn with_commas(number: Integer) -> Text { number.decimal().with_commas() }
 
+const outside_lead = "Note: --alphabet only sets *, so your template can still draw:"
+
+// Whether one of the notes begins with `lead`, and has `char` after that.
+spec fn is_noted(lines: [Text], lead: Str, char: Char) -> Bool {
+  any line in lines {
+    start = lead.char_list()
+    start.is_prefix_of(line.char_list()) and line.char_list()[start.size..].has(char)
+  }
+}
+
 // Points out input that's valid, but that understates the risk if it's a slip.
 pub fn notes(request: Request) -> List<Text> {
+  // If the template can draw a character that the alphabet leaves out, the user is told.
+  claim every char: Char {
+    if request.template.can_draw(char) and not request.template.alphabet.chars.has(char) {
+      is_noted(result, outside_lead, char)
+    }
+  }
+
   Request { template: given, confusables, daily, lifetime, .. } = request
   var lines = List<Text>()
   if daily.size < lifetime {

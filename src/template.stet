@@ -57,6 +57,13 @@ spec fn wildcards(pieces: [Piece]) -> [Wildcard] {
   wildcards(pieces[..pieces.size - 1]) + if last is :random(wildcard) { [wildcard] } else { [] }
 }
 
+// Whether some random place may have this character.
+pub spec fn Template.can_draw(self, char: Char) -> Bool {
+  any wildcard in Wildcard.all {
+    @pieces.has(:random(wildcard)) and wildcard.chars(@alphabet).has(char)
+  }
+}
+
 // Whether `places` has the weights of the template's random characters.
 pub spec fn Template.has_places(self, places: [Place], confusables: Confusables) -> Bool {
   are_places(places, wildcards(@pieces), @alphabet, confusables)

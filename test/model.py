@@ -5,6 +5,7 @@ import math
 import os
 import random
 import re
+import string
 import subprocess
 from collections import Counter
 from fractions import Fraction
@@ -55,10 +56,18 @@ def check_chance(shown, exact):
         assert shown.partition("%")[2] == (one_in if exact <= Fraction(1, 10) else "")
 
 
+def alphabet_notes(template, alphabet):
+    """Returns the notes about the alphabet, which end the report."""
+    drawn = string.digits * ("#" in template) + string.ascii_uppercase * ("?" in template)
+    outside = [char for char in drawn if char not in alphabet]
+    notes = [("--alphabet only sets *, so your template can still draw", outside)]
+    return [f"\n\nNote: {lead}: {' '.join(chars)}" for lead, chars in notes if chars]
+
+
 def check_case(rng):
     alphabet = "".join(rng.sample("0159OIBD", rng.randint(3, 5)))
     groups = rng.sample(["0O", "1I", "59", "BD", "OQ", "QB", "I7L"], rng.randint(0, 4))
-    given = list(rng.choice(["*", "**", "****", "#*", "?*", "*#"]))
+    given = list(rng.choice(["*", "**", "****", "#*", "?*", "*#", "?#"]))
     for fixed in rng.sample(["0", "O", "-", "é", " ", "\\#", "\\*", "\\\\"], rng.randint(0, 4)):
         given.insert(rng.randint(0, len(given)), fixed)
     volumes = [rng.randint(0, 3) for _ in range(rng.randint(1, 6))]
@@ -79,6 +88,9 @@ def check_case(rng):
     most = max(live.values())
     riskiest = min(day for day in live if live[day] == most)
     assert report.startswith(f"Riskiest day: day {riskiest}, with {most} live code")
+
+    notes = alphabet_notes(given, alphabet)
+    assert report.endswith("".join(notes) + "\n") and report.count("alphabet") == len(notes)
 
     def weights(template):
         alphabets = {"#": "0123456789", "?": "ABCDEFGHIJKLMNOPQRSTUVWXYZ", "*": alphabet}
