@@ -1,7 +1,6 @@
 # Notes
 
 ## Open questions about the spec
-- **Should `--alphabet` limit `#` and `?` as well?** Here it only sets `*`, and nothing says so if the template has no `*`. So 2,400 live codes of `??????` with `-a A-HJ-NP-Z` are within 1%, though with those 24 letters they're over it. It could limit them, or add a note.
 - **Should an alphabet be allowed punctuation?** Here it is, apart from commas. So `[A-Z0-9]` has 38 characters, and 7,000 live codes of `******` are within 1%, though with 36 they're over it. Brackets could be refused, or get a note.
 
 ## Rules that must always hold
@@ -12,6 +11,7 @@
 5. A code counts on every day that it's live and on no other, and no day is riskier than the one that's reported.
 6. If my volumes are too large for exact work, I'm told so. I never get a guess, or a run that doesn't end. A job of a size that README.md promises is never refused.
 7. The template that I copy from the report is the one whose odds I was shown, and "within" or "over" is true of mine.
+8. If my template can draw a character that my alphabet leaves out, the report tells me.
 
 ## Other rules
 - The riskiest day is the first one with the most live codes, even if a collision is already certain on an earlier day.

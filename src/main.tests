@@ -146,7 +146,10 @@ test "it exits with 1 if no length is within the budget" with scenarios {
     zero = run_command("'##' 2 -l 1 -b 0%")
     expect zero.exit_code == 1 and zero.stdout.ends_with("two codes may always be the same.\n")
     alike = run_command("'#*' 2 -l 1 -b 1% -a MN -c MN")
-    expect alike.exit_code == 1 and alike.stdout.ends_with("has only one sound.\n")
+    expect alike.exit_code == 1
+      and alike.stdout.ends_with(
+        "has only one sound.\n\nNote: --alphabet only sets *, so your template can still draw: 0 1 2 3 4 5 6 7 8 9\n"
+      )
   })
 }
 

@@ -119,14 +119,17 @@ fn row(label: Str, value: Str) -> Text {
 
 fn with_commas(number: Integer) -> Text { number.decimal().with_commas() }
 
+const unused_lead = "Note: these are listed as confusable, but are never drawn:"
 const outside_lead = "Note: --alphabet only sets *, so your template can still draw:"
 
 // Whether one of the notes begins with `lead`, and has `char` after that.
 spec fn is_noted(lines: [Text], lead: Str, char: Char) -> Bool {
-  any line in lines {
-    start = lead.char_list()
-    start.is_prefix_of(line.char_list()) and line.char_list()[start.size..].has(char)
-  }
+  any line in lines { lists(line, lead, char) }
+}
+
+spec fn lists(line: Str, lead: Str, char: Char) -> Bool {
+  start = lead.char_list()
+  start.is_prefix_of(line.char_list()) and line.char_list()[start.size..].has(char)
 }
 
 // Points out input that's valid, but that understates the risk if it's a slip.
@@ -149,10 +152,19 @@ pub fn notes(request: Request) -> List<Text> {
 
   drawn = given.drawn_chars()
   unused = confusables.groups.flat_map(group => group).filter(char => not drawn.has(char))
-  if not unused.is_empty() {
-    listed = unused.map(char => "{char}").join(" ")
-    lines.push("Note: these are listed as confusable, but are never drawn: {listed}")
-  }
+  if not unused.is_empty() { lines.push(listing(unused_lead, unused)) }
+
+  // In ASCII, the digits come before the capitals.
+  outside = drawn.keys().filter(char => not given.alphabet.chars.has(char)).sorted()
+  if not outside.is_empty() { lines.push(listing(outside_lead, outside)) }
 
   lines
+}
+
+fn listing(lead: Str, chars: [Char]) -> Text {
+  claim every char in chars { lists(result, lead, char) }
+
+  var line: Text = lead
+  for char in chars { line.add(" {char}") }
+  line
 }

@@ -187,6 +187,8 @@ pub fn Template.places(self, confusables: Confusables) -> List<Place> {
 
 // Returns every character that some random place may have.
 pub fn Template.drawn_chars(self) -> Set<Char> {
+  claim every char: Char { result.has(char) == @can_draw(char) }
+
   used = Wildcard.all.filter(wildcard => @pieces.has(:random(wildcard)))
   Set.of(used.flat_map(wildcard => @alphabet_of(wildcard).chars))
 }
