@@ -132,6 +132,21 @@ test "it notes what # and ? can draw that the alphabet lacks" with scenarios {
   })
 }
 
+test "it notes punctuation in the alphabet, if the template draws it" with scenarios {
+  with_tool(() => {
+    // This alphabet has 37 characters too.
+    plain = run_command("'****' 20 -l 1 -b 1% -a A-Za0-9").stdout
+    expect plain.contains("Possible codes:   1,874,161")
+    expect run_command("'****' 20 -l 1 -b 1% -a A-Z/0-9") == CommandResult {
+      stdout: plain + "\nNote: this punctuation is drawn as part of the alphabet: /\n",
+    }
+
+    fixed_star = run_command(`'\*####' 5 -l 1 -b 1% -a 0-9_`)
+    expect fixed_star == run_command(`'\*####' 5 -l 1 -b 1%`)
+    expect fixed_star.exit_code == 0 and not fixed_star.stdout.contains("Note")
+  })
+}
+
 test "volumes can come from a file or from standard input" with scenarios {
   with_tool(() => {
     expected = run_command("'####' 3 9 2 2 -l 3 -b 1%")
@@ -185,6 +200,15 @@ test "a comma in the alphabet is refused, and isn't drawn as one more character"
       refused(2, "the alphabet can't have a comma: write it with no separators, as in A-Z0-9")
     expect run_command("'******' 7000 -l 1 -b 1% -a A-Z,0-9") == refusal
     expect run_command("'*' 2 -l 1 -b 60% -a ',.;' -c ',.;'") == refusal
+  })
+}
+
+test "brackets in the alphabet are refused, whatever else is wrong with it" with scenarios {
+  with_tool(() => {
+    for alphabet in ["[A-Z0-9]", "[A-Z", "A-Z]", "[A-Z][0-9]", "[A-Z0-9-]", "[A-Z, 0-9]"] {
+      expect run_command("'******' 7000 -l 1 -b 1% -a '{alphabet}'")
+        == refused(2, "the alphabet can't have [ or ]: leave out the brackets, as in A-Z0-9")
+    }
   })
 }
 
