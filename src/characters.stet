@@ -43,6 +43,11 @@ fn check_complete(chars: [Char]) {
   }
 }
 
+// Whether this is a visible ASCII character other than a letter or a digit.
+pub fn is_punctuation(char: Char) -> Bool {
+  char is '!'..='~' and char is not '0'..='9' | 'A'..='Z' | 'a'..='z'
+}
+
 // The characters that one random place is drawn from. Each is as likely as any other.
 pub type Alphabet { pub readonly chars: List<Char> } where chars.size > 0
   claim @chars.all_distinct(char => char)

@@ -52,6 +52,10 @@ fn chars_where(is_wanted: fn(Char) -> Bool) -> List<Char> {
   chars
 }
 
+const marks = `!"#$%&'()*+,-./:;<=>?@[\]^_` + "`\{|}~"
+
+expect chars_where(is_punctuation) == marks.char_list()
+
 test "every character that an alphabet can have can be listed as confusable" {
   never_merged = chars_where(char => {
     alphabet = Alphabet.parse("A{char}") catch _ { return false }

@@ -1,7 +1,7 @@
 // Words a plan for the person who asked for it.
 import big { Integer }
 import ./chance { Chance }
-import ./characters { Confusables }
+import ./characters { Confusables, is_punctuation }
 import ./request { Request }
 import ./sizing { Assessment, Plan }
 import ./template { Template }
@@ -121,6 +121,7 @@ fn with_commas(number: Integer) -> Text { number.decimal().with_commas() }
 
 const unused_lead = "Note: these are listed as confusable, but are never drawn:"
 const outside_lead = "Note: --alphabet only sets *, so your template can still draw:"
+const punctuation_lead = "Note: this punctuation is drawn as part of the alphabet:"
 
 // Whether one of the notes begins with `lead`, and has `char` after that.
 spec fn is_noted(lines: [Text], lead: Str, char: Char) -> Bool {
@@ -138,6 +139,13 @@ pub fn notes(request: Request) -> List<Text> {
   claim every char: Char {
     if request.template.can_draw(char) and not request.template.alphabet.chars.has(char) {
       is_noted(result, outside_lead, char)
+    }
+  }
+
+  // Punctuation is never drawn without their being told.
+  claim every char: Char {
+    if request.template.can_draw(char) and is_punctuation(char) {
+      is_noted(result, punctuation_lead, char)
     }
   }
 

@@ -10,6 +10,9 @@ import subprocess
 from collections import Counter
 from fractions import Fraction
 
+# The punctuation that can stand anywhere in an alphabet.
+MARKS = [char for char in string.punctuation if char not in ",-[]"]
+
 
 def sound_weights(alphabets, groups):
     """Lists every code, and returns how many there are of each sound."""
@@ -60,12 +63,17 @@ def alphabet_notes(template, alphabet):
     """Returns the notes about the alphabet, which end the report."""
     drawn = string.digits * ("#" in template) + string.ascii_uppercase * ("?" in template)
     outside = [char for char in drawn if char not in alphabet]
-    notes = [("--alphabet only sets *, so your template can still draw", outside)]
+    marks = [char for char in string.punctuation if char in alphabet and "*" in template]
+    notes = [
+        ("--alphabet only sets *, so your template can still draw", outside),
+        ("this punctuation is drawn as part of the alphabet", marks),
+    ]
     return [f"\n\nNote: {lead}: {' '.join(chars)}" for lead, chars in notes if chars]
 
 
 def check_case(rng):
     alphabet = "".join(rng.sample("0159OIBD", rng.randint(3, 5)))
+    alphabet += "".join(rng.sample(MARKS, rng.randint(0, 2))) + rng.choice(["", "", "-"])
     groups = rng.sample(["0O", "1I", "59", "BD", "OQ", "QB", "I7L"], rng.randint(0, 4))
     given = list(rng.choice(["*", "**", "****", "#*", "?*", "*#", "?#"]))
     for fixed in rng.sample(["0", "O", "-", "é", " ", "\\#", "\\*", "\\\\"], rng.randint(0, 4)):
