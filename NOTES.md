@@ -1,7 +1,6 @@
 # Notes
 
 ## Open questions about the spec
-- **Should an alphabet be allowed punctuation?** Here it is, apart from commas. So `[A-Z0-9]` has 38 characters, and 7,000 live codes of `******` are within 1%, though with 36 they're over it. Brackets could be refused, or get a note.
 
 ## Rules that must always hold
 1. The chance that I'm told is the exact one, and not an estimate.
@@ -12,6 +11,7 @@
 6. If my volumes are too large for exact work, I'm told so. I never get a guess, or a run that doesn't end. A job of a size that README.md promises is never refused.
 7. The template that I copy from the report is the one whose odds I was shown, and "within" or "over" is true of mine.
 8. If my template can draw a character that my alphabet leaves out, the report tells me.
+9. Punctuation in my alphabet is never counted without my being told.
 
 ## Other rules
 - The riskiest day is the first one with the most live codes, even if a collision is already certain on an earlier day.
@@ -23,7 +23,7 @@
 - A recommended template keeps every fixed character, and has at least one random one. A template with no random character is refused.
 - Capital and small letters are different sounds, unless they're listed as confusable. The report has a note for confusable characters that are never drawn.
 - Confusion is followed through a character that's never drawn, so `0O,OQ` merges 0 and Q in an alphabet with no O.
-- A confusable group of one character is refused. So is an alphabet that repeats a character, has a space or a comma, or has a range that isn't within 0-9, A-Z or a-z. Control characters are refused everywhere.
+- A confusable group of one character is refused. So is an alphabet that repeats a character, has a space, a comma or a square bracket, or has a range that isn't within 0-9, A-Z or a-z. Control characters are refused everywhere.
 - In an alphabet or a confusable group, each character has to be one visible Unicode code point. A zero-width space, an accent that's written apart from its letter and a flag are refused. A template's fixed text may have them, and its length counts each code point.
 - The retry chance is that of the day's last code, given that the others all sound different. With no live codes it's 0, and when they outnumber the distinguishable ones it's 1.
 - A percentage is rounded to four significant digits, or five if it rounds up to a power of ten, and says "exactly" only if nothing was rounded. A chance of up to 10% is also given as "1 in N", with N rounded.

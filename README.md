@@ -32,7 +32,9 @@ Build it with `stet release -o out/code-budget`, and then:
 | `--lifetime` | The days that a code is live, including the day that it's issued. |
 | `--budget` | The highest collision chance to allow on any one day, as in `0.1%` or `1/1000`. The chance of a collision on some day of a long period is higher. |
 | `--confusable` | Groups of characters that sound alike, each written out in full, with no ranges. Groups that share a character are merged. |
-| `--alphabet` | What `*` is drawn from, as in `2-9A-HJ-NP-Z`. The default is `0-9A-Z`. Write no commas or spaces. Any other character stands for itself, even a bracket. It doesn't change `#` or `?`, and a note lists whatever those can draw that it lacks. |
+| `--alphabet` | What `*` is drawn from, as in `2-9A-HJ-NP-Z`. The default is `0-9A-Z`. Write no commas, spaces or square brackets. Any other character stands for itself, and a note lists any punctuation that's drawn. The alphabet doesn't change `#` or `?`, and a note lists whatever those can draw that it lacks. |
+
+Punctuation here is any visible ASCII character other than a letter or a digit. The dash of a range isn't part of the alphabet.
 
 ## What it tells you
 Every code is taken to be drawn at random, with each character of an alphabet as likely as any other. So a sound that several characters share comes up more often.
@@ -68,7 +70,7 @@ The proofs go from your template, confusable groups and budget to the text of th
 - It says "within" if your template meets the budget on every day, and "over" if it doesn't. The budget is the number that you wrote.
 - The template that it recommends meets the budget on every day, and no shorter length does. It has all of your fixed characters, and the chances under it are its own. If you copy it back with the same `--alphabet`, it's read as the same template.
 - If it says that no length is within the budget, none is.
-- If your template can draw a character that your alphabet lacks, a note lists it, even if no length will do or a part of the report is too large.
+- If your template can draw a character that your alphabet lacks, or any punctuation, a note lists it, even if no length will do or a part of the report is too large.
 - A chance is shown as impossible or certain only if it is, and no percentage is rounded to 0 or 100. A percentage is "exactly" right, "about" right to at least four digits, or truly "over 99.99%".
 
 **The limit:**
@@ -78,7 +80,7 @@ The proofs go from your template, confusable groups and budget to the text of th
 **Checked on every call:** that each chance lies between 0 and 1, and that what `--fractions` cancels really divides both halves. Given that check, the fraction is proved to equal the chance. That it's in lowest terms is only tested.
 
 **Only tested:**
-- Reading the options and the volumes, splitting `--confusable` at commas and spaces, which characters `#`, `?` and `--alphabet` stand for, and which input is a mistake.
+- Reading the options and the volumes, splitting `--confusable` at commas and spaces, which characters `#`, `?` and `--alphabet` stand for, which are punctuation, and which input is a mistake.
 - Where the fixed characters stand among the random ones in a recommended template.
 - Printing the riskiest day, the budget, the lengths, the counts of codes, "1 in N" and the numbers of the exit codes.
 - The other notes, the order of the notes and of what they list, and that they list nothing more.

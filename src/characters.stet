@@ -4,6 +4,7 @@ import ./sounds { Weight, Weights }
 
 pub type Problem =
   | empty_alphabet
+  | brackets
   | unreadable
   | unreadable_confusable
   | incomplete(Char)
@@ -16,6 +17,7 @@ pub type Problem =
 pub fn Problem.message(self) -> Text {
   match self {
     :empty_alphabet => "the alphabet is empty"
+    :brackets => "the alphabet can't have [ or ]: leave out the brackets, as in A-Z0-9"
     :unreadable => "the alphabet can't have spaces or control characters"
     :unreadable_confusable => "a control character can't be confusable"
     :incomplete(char) =>
@@ -63,6 +65,7 @@ pub fn Alphabet.capitals() -> Alphabet { Alphabet { chars: capital_chars.char_li
 pub fn Alphabet.parse(text: Str) -> Alphabet {
   written = text.char_list()
   if written.is_empty() { fail Problem.empty_alphabet }
+  if written.any(char => char is '[' | ']') { fail Problem.brackets }
   if written.any(char => char.is_space() or char.is_unsafe_to_print()) { fail Problem.unreadable }
   check_complete(written)
 

@@ -147,6 +147,45 @@ test "it notes punctuation in the alphabet, if the template draws it" with scena
   })
 }
 
+const noted_report = """
+  Riskiest day: day 2, with 10 live codes
+  Risk budget:  exactly 0 (impossible)
+
+  Your template is over the budget.
+    Template:         ?#**
+    Length:           4 characters, 4 random
+    Possible codes:   300,560
+    Distinguishable:  283,140
+    Collision chance: about 0.01678% (1 in 5,958)
+    Retry chance:     about 0.003357% (1 in 29,788)
+
+  No length is within a budget of 0, since two codes may always be the same.
+
+  """
+
+const every_note = """
+
+  Note: codes are live for 3 days, but the volumes cover only 2. No codes are counted before or after that.
+
+  Note: these are listed as confusable, but are never drawn: l
+
+  Note: --alphabet only sets *, so your template can still draw: 0 1 I O
+
+  Note: this punctuation is drawn as part of the alphabet: - _
+
+  """
+
+test "the notes come in order, even if there's no length or the job is too large" with scenarios {
+  with_tool(() => {
+    options = "-l 3 -a 2-9A-HJ-NP-Z_- -c _-,Ll"
+    expect run_command("'?#**' 5 5 -b 0% {options}")
+      == CommandResult { exit_code: 1, stdout: noted_report + every_note }
+
+    large = run_command("'?#**' 5000000 5000000 -b 1% {options}")
+    expect large.exit_code == 3 and large.stdout.ends_with("to work out exactly.\n{every_note}")
+  })
+}
+
 test "volumes can come from a file or from standard input" with scenarios {
   with_tool(() => {
     expected = run_command("'####' 3 9 2 2 -l 3 -b 1%")

@@ -166,6 +166,9 @@ pub fn notes(request: Request) -> List<Text> {
   outside = drawn.keys().filter(char => not given.alphabet.chars.has(char)).sorted()
   if not outside.is_empty() { lines.push(listing(outside_lead, outside)) }
 
+  marks = drawn.keys().filter(is_punctuation).sorted()
+  if not marks.is_empty() { lines.push(listing(punctuation_lead, marks)) }
+
   lines
 }
 
