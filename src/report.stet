@@ -162,8 +162,8 @@ pub fn notes(request: Request) -> List<Text> {
   unused = confusables.groups.flat_map(group => group).filter(char => not drawn.has(char))
   if not unused.is_empty() { lines.push(listing(unused_lead, unused)) }
 
-  // In ASCII, the digits come before the capitals.
-  outside = drawn.keys().filter(char => not given.alphabet.chars.has(char)).sorted()
+  alphabet = Set.of(given.alphabet.chars)
+  outside = drawn.keys().filter(char => not alphabet.has(char)).sorted()
   if not outside.is_empty() { lines.push(listing(outside_lead, outside)) }
 
   marks = drawn.keys().filter(is_punctuation).sorted()
