@@ -251,6 +251,40 @@ test "brackets in the alphabet are refused, whatever else is wrong with it" with
   })
 }
 
+test "a group with punctuation that the alphabet lacks is refused" with scenarios {
+  with_tool(() => {
+    for (arguments, mark) in [
+      ("'????' 50 -c B/D,M/N", '/'),
+      ("'????' 80 -c B-E", '-'),
+      ("'??-??' 80 -c B-E", '-'),
+      ("'****' 80 -c 'B - E'", '-'),
+      ("'****' 80 -a A-Z_ -c I_ -c 'BD;MN'", ';'),
+      (`'****' 80 -c 'B\D'`, '\\'),
+    ] {
+      expect run_command("{arguments} -l 1 -b 1%") == refused(
+        2,
+        "a confusable group has {mark}, which isn't in the alphabet: "
+          + "write each group in full, with commas between groups, as in BCDE,MN",
+      )
+    }
+  })
+}
+
+test "a link may be an undrawn letter, or punctuation from the alphabet" with scenarios {
+  with_tool(() => {
+    direct = run_command("'****' 20 -l 1 -b 1% -a 0-9A-NP-Z -c 0Q").stdout
+    expect direct.contains("Collision chance: about 0.01581% (1 in 6,324)")
+    expect run_command("'****' 20 -l 1 -b 1% -a 0-9A-NP-Z -c 0O,OQ") == CommandResult {
+      stdout: direct + "\nNote: these are listed as confusable, but are never drawn: O\n",
+    }
+
+    expect run_command("'????' 50 -l 1 -b 1% -a A-Z/ -c B/D,M/N") == CommandResult {
+      stdout: run_command("'????' 50 -l 1 -b 1% -c BDMN").stdout
+        + "\nNote: these are listed as confusable, but are never drawn: /\n",
+    }
+  })
+}
+
 test "an invisible character or a separate accent is refused, and isn't counted" with scenarios {
   with_tool(() => {
     for (arguments, code) in [
