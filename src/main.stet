@@ -3,7 +3,7 @@ import cli
 import io
 import system
 import ./chance { Chance }
-import ./characters { Alphabet, Confusables }
+import ./characters { Alphabet, Confusables, is_punctuation }
 import ./report
 import ./request { Request }
 import ./template { Template }
@@ -94,6 +94,17 @@ fn read_request(options: Options) -> Request {
       and Chance.parse(options.budget) == result.budget
       and result.confusables == Confusables.parse(options.confusable.join(","))
       and result.lifetime == options.lifetime
+  }
+
+  // Punctuation outside the alphabet is confused with nothing else, so it never links two sounds.
+  claim if succeeds {
+    every mark: Char {
+      every other: Char {
+        if is_punctuation(mark) and not result.template.alphabet.chars.has(mark) {
+          result.confusables.confuses(mark, other) == (mark == other)
+        }
+      }
+    }
   }
 
   alphabet = Alphabet.parse(options.alphabet) catch e { fail bad_input(e.message()) }

@@ -75,6 +75,7 @@ def check_case(rng):
     alphabet = "".join(rng.sample("0159OIBD", rng.randint(3, 5)))
     alphabet += "".join(rng.sample(MARKS, rng.randint(0, 2))) + rng.choice(["", "", "-"])
     groups = rng.sample(["0O", "1I", "59", "BD", "OQ", "QB", "I7L"], rng.randint(0, 4))
+    groups += [rng.choice("0B") + rng.choice(alphabet[2:] + "/-") + "7"] * rng.randint(0, 1)
     given = list(rng.choice(["*", "**", "****", "#*", "?*", "*#", "?#"]))
     for fixed in rng.sample(["0", "O", "-", "é", " ", "\\#", "\\*", "\\\\"], rng.randint(0, 4)):
         given.insert(rng.randint(0, len(given)), fixed)
@@ -88,6 +89,11 @@ def check_case(rng):
     print(arguments)
     result = subprocess.run([os.environ["PROGRAM"], *arguments], capture_output=True, text=True)
     report = result.stdout
+
+    strays = [char for char in "".join(groups) if char in string.punctuation and char not in alphabet]
+    if strays:
+        assert result.returncode == 2 and report == "" and f" {strays[0]}," in result.stderr, result
+        return
 
     live = Counter()
     for day, volume in enumerate(volumes, 1):
@@ -140,5 +146,5 @@ def check_case(rng):
         check_chance(retry, 1 - chances[most] / chances[max(most - 1, 0)] if chances[most] else 1)
 
 
-for seed in range(200):
+for seed in range(250):
     check_case(random.Random(seed))
