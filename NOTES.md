@@ -11,7 +11,7 @@
 6. If my volumes are too large for exact work, I'm told so. I never get a guess, or a run that doesn't end. A job of a size that README.md promises is never refused.
 7. The template that I copy from the report is the one whose odds I was shown, and "within" or "over" is true of mine.
 8. If my template can draw a character that my alphabet leaves out, the report tells me.
-9. Punctuation in my alphabet is never counted without my being told.
+9. Punctuation in my alphabet is never counted without my being told, and punctuation outside it never links two sounds.
 
 ## Other rules
 - The riskiest day is the first one with the most live codes, even if a collision is already certain on an earlier day.
@@ -22,7 +22,7 @@
 - A template grows by repeating its last random character, and shrinks by dropping random characters from the end. Other shapes aren't tried, even shorter ones.
 - A recommended template keeps every fixed character, and has at least one random one. A template with no random character is refused.
 - Capital and small letters are different sounds, unless they're listed as confusable. The report has a note for confusable characters that are never drawn.
-- Confusion is followed through a character that's never drawn, so `0O,OQ` merges 0 and Q in an alphabet with no O.
+- Confusion is followed through a letter or a digit that's never drawn, so `0O,OQ` merges 0 and Q in an alphabet with no O.
 - A confusable group of one character is refused. So is an alphabet that repeats a character, has a space, a comma or a square bracket, or has a range that isn't within 0-9, A-Z or a-z. Control characters are refused everywhere.
 - In an alphabet or a confusable group, each character has to be one visible Unicode code point. A zero-width space, an accent that's written apart from its letter and a flag are refused. A template's fixed text may have them, and its length counts each code point.
 - The retry chance is that of the day's last code, given that the others all sound different. With no live codes it's 0, and when they outnumber the distinguishable ones it's 1.

@@ -13,6 +13,7 @@ pub type Problem =
   | bad_range(first: Char, last: Char)
   | stray_dash
   | lone_confusable(Char)
+  | stray_punctuation(Char)
 
 pub fn Problem.message(self) -> Text {
   match self {
@@ -28,6 +29,8 @@ pub fn Problem.message(self) -> Text {
     :bad_range(first, last) => "{first}-{last} isn't a rising range within 0-9, A-Z or a-z"
     :stray_dash => "a dash in the alphabet has to be in a range, or come first or last"
     :lone_confusable(char) => "{char} has nothing to be confused with: write groups, as in 0O,1IL"
+    :stray_punctuation(mark) => "a confusable group has {mark}, which isn't in the alphabet: "
+      + "write each group in full, with commas between groups, as in BCDE,MN"
   }
 }
 
@@ -123,6 +126,10 @@ pub spec fn Confusables.confuses(self, a: Char, b: Char) -> Bool {
 // Whether a chain of the written groups leads from `a` to `b`. Either it does without the last
 // group, or both characters are linked to that one.
 pub spec fn are_linked(written: [List<Char>], a: Char, b: Char) -> Bool {
+  claim if result and a != b {
+    any group in written { group.has(a) }
+  }
+
   last = written.last() else return a == b
   earlier = written[..written.size - 1]
   are_linked(earlier, a, b)
@@ -176,6 +183,21 @@ pub fn Confusables.parse(text: Str) -> Confusables {
 
 pub fn written_groups(text: Str) -> List<List<Char>> {
   text.replace(",", " ").words().map(word => word.char_list())
+}
+
+// Refuses groups with punctuation that the alphabet lacks, since it was likely meant as a separator
+// or a range, as in "B/D,M/N" or "B-E".
+pub fn check_punctuation(text: Str, alphabet: Alphabet) {
+  claim succeeds == every group in written_groups(text) {
+    every char in group { not is_punctuation(char) or alphabet.chars.has(char) }
+  }
+
+  allowed = Set.of(alphabet.chars)
+  for group in written_groups(text) {
+    for char in group {
+      if is_punctuation(char) and not allowed.has(char) { fail Problem.stray_punctuation(char) }
+    }
+  }
 }
 
 // Adds a group, and merges it with each one that it shares a character with.

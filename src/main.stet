@@ -108,10 +108,9 @@ fn read_request(options: Options) -> Request {
   }
 
   alphabet = Alphabet.parse(options.alphabet) catch e { fail bad_input(e.message()) }
-  confusables = Confusables.parse(options.confusable.join(",")) catch e {
-    fail bad_input(e.message())
-  }
-
+  groups = options.confusable.join(",")
+  characters.check_punctuation(groups, alphabet) catch e { fail bad_input(e.message()) }
+  confusables = Confusables.parse(groups) catch e { fail bad_input(e.message()) }
   given = Template.parse(options.template, alphabet) catch e { fail bad_input(e.message) }
   budget = Chance.parse(options.budget)
     else fail bad_input("--budget has to be a chance from 0% to 100%, such as 0.1% or 1/1000")
