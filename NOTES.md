@@ -1,6 +1,8 @@
 # Notes
 
 ## Open questions about the spec
+- **Should marks outside ASCII count as punctuation?** Here they don't, so a pasted en dash is one more character. 80 live codes of `????` with `-c B–E` are within 1%, at 0.9258%, though `BCDE` gives 3.099%. The only note says that `–` is never drawn. In an alphabet, such a mark is drawn with no note.
+- **Should a group be allowed the alphabet's punctuation if the template has no `*`?** Here it is, though that mark is never drawn. So with `-a A-Z-`, `-c B-E` is accepted and gives the same 0.9258%, with the same note.
 
 ## Rules that must always hold
 1. The chance that I'm told is the exact one, and not an estimate.
@@ -22,7 +24,7 @@
 - A template grows by repeating its last random character, and shrinks by dropping random characters from the end. Other shapes aren't tried, even shorter ones.
 - A recommended template keeps every fixed character, and has at least one random one. A template with no random character is refused.
 - Capital and small letters are different sounds, unless they're listed as confusable. The report has a note for confusable characters that are never drawn.
-- Confusion is followed through a letter or a digit that's never drawn, so `0O,OQ` merges 0 and Q in an alphabet with no O.
+- Confusion is followed through a group's character even if it's never drawn, so `0O,OQ` merges 0 and Q in an alphabet with no O.
 - A confusable group of one character is refused. So is an alphabet that repeats a character, has a space, a comma or a square bracket, or has a range that isn't within 0-9, A-Z or a-z. Control characters are refused everywhere.
 - In an alphabet or a confusable group, each character has to be one visible Unicode code point. A zero-width space, an accent that's written apart from its letter and a flag are refused. A template's fixed text may have them, and its length counts each code point.
 - The retry chance is that of the day's last code, given that the others all sound different. With no live codes it's 0, and when they outnumber the distinguishable ones it's 1.
