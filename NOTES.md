@@ -1,19 +1,19 @@
 # Notes
 
 ## Open questions about the spec
-- **Should marks outside ASCII count as punctuation?** Here they don't, so a pasted en dash is one more character. 80 live codes of `????` with `-c B–E` are within 1%, at 0.9258%, though `BCDE` gives 3.099%. The only note says that `–` is never drawn. In an alphabet, such a mark is drawn with no note.
-- **Should a group be allowed the alphabet's punctuation if the template has no `*`?** Here it is, though that mark is never drawn. So with `-a A-Z-`, `-c B-E` is accepted and gives the same 0.9258%, with the same note.
+- **With `--bounds` and a budget of 100%, is a template within it if live codes outnumber the distinguishable ones?** By the ticket's words it's both surely within and surely over. Here it's within, as it is without `--bounds`, since the two have to agree.
 
 ## Rules that must always hold
-1. The chance that I'm told is the exact one, and not an estimate.
+1. Without `--bounds`, the chance that I'm told is the exact one, and not an estimate. With it, the exact chance always lies within the bounds that I'm shown, and a bound is never passed off as the exact chance.
 2. Codes that differ only in confusable characters count as a collision, and a fixed prefix never makes a code look safer.
-3. The recommended length meets my budget on every day, and no shorter one does.
+3. A recommended length meets my budget on every day, and is called the shortest only if no shorter one does. Without `--bounds`, only the shortest is recommended.
 4. When live codes outnumber the distinguishable ones, the collision chance is exactly one. Otherwise it's never shown as certain, and a possible collision is never shown as impossible.
 5. A code counts on every day that it's live and on no other, and no day is riskier than the one that's reported.
-6. If my volumes are too large for exact work, I'm told so. I never get a guess, or a run that doesn't end. A job of a size that README.md promises is never refused.
+6. If a part of my report needs more work than the limit allows, I'm told so. I never get a guess, or a run that doesn't end. A job of a size that README.md promises is never refused.
 7. The template that I copy from the report is the one whose odds I was shown, and "within" or "over" is true of mine.
 8. If my template can draw a character that my alphabet leaves out, the report tells me.
-9. Punctuation in my alphabet is never counted without my being told, and punctuation outside it never links two sounds.
+9. Punctuation in my alphabet is never counted without my being told, and only an ASCII letter, an ASCII digit or a character that my template can draw ever links two sounds.
+10. Wherever I get a verdict or a shortest length without `--bounds`, I get the same one with it.
 
 ## Other rules
 - The riskiest day is the first one with the most live codes, even if a collision is already certain on an earlier day.
@@ -24,10 +24,15 @@
 - A template grows by repeating its last random character, and shrinks by dropping random characters from the end. Other shapes aren't tried, even shorter ones.
 - A recommended template keeps every fixed character, and has at least one random one. A template with no random character is refused.
 - Capital and small letters are different sounds, unless they're listed as confusable. The report has a note for confusable characters that are never drawn.
-- Confusion is followed through a group's character even if it's never drawn, so `0O,OQ` merges 0 and Q in an alphabet with no O.
+- A confusable group may hold only ASCII letters, ASCII digits and characters that the template can draw. The refusal names the first other one, by its code point if it can't be seen alone, and advises commas. It comes after any complaint about the alphabet or the template.
+- Confusion is followed through an ASCII letter or digit even if it's never drawn, so `0O,OQ` merges 0 and Q in an alphabet with no O.
 - A confusable group of one character is refused. So is an alphabet that repeats a character, has a space, a comma or a square bracket, or has a range that isn't within 0-9, A-Z or a-z. Control characters are refused everywhere.
 - In an alphabet or a confusable group, each character has to be one visible Unicode code point. A zero-width space, an accent that's written apart from its letter and a flag are refused. A template's fixed text may have them, and its length counts each code point.
 - The retry chance is that of the day's last code, given that the others all sound different. With no live codes it's 0, and when they outnumber the distinguishable ones it's 1.
-- A percentage is rounded to four significant digits, or five if it rounds up to a power of ten, and says "exactly" only if nothing was rounded. A chance of up to 10% is also given as "1 in N", with N rounded.
+- An exact percentage is rounded to four significant digits, or five if it rounds up to a power of ten, and says "exactly" only if nothing was rounded. A chance of up to 10% is also given as "1 in N", with N rounded.
+- A bound's percentage has four significant digits, with trailing zeros and no "1 in N". Lower bounds round down, and upper ones up. One that would be "at most" 100% or more is "under 100%", and with `--fractions` one of 1 or more is "under 1". Bounds are compared with the budget before they're rounded.
+- With `--bounds`, both chances are written as exact if there are fewer than two live codes, or more than the distinguishable ones.
+- With `--bounds`, the verdict and the search are each worked out exactly only if the bounds leave that part open, and under the same limit as without it. If an open search is too large, the length that's shown is the shortest whose upper bound is within the budget, even if the template is shorter and was found to be within it by exact work.
+- A refusal for too much work suggests `--bounds`, unless it was given. A refusal of the volumes themselves doesn't, since it wouldn't help.
 - More than 1,000,000,000,000 codes in a day, more than 1,000,000 days or more than 100,000,000 bytes of volumes is refused as too large, with no report.
 - Whether a job is too large depends only on the input, and not on the machine's speed. `--fractions` doesn't count toward the limit on work, so it never causes a refusal.
