@@ -31,7 +31,7 @@ Build it with `stet release -o out/code-budget`, and then:
 | Volumes | The codes issued on each day, from day 1. `500x30` is 500 a day for 30 days. `--volumes-file FILE` reads them from a file, or `-` from standard input. |
 | `--lifetime` | The days that a code is live, including the day that it's issued. |
 | `--budget` | The highest collision chance to allow on any one day, as in `0.1%` or `1/1000`. The chance of a collision on some day of a long period is higher. |
-| `--confusable` | Groups of characters that sound alike, each written out in full, with no ranges. Put commas or spaces between groups. Groups that share a character are merged. Punctuation that isn't in the alphabet is refused, as in `B/D` or `B-E`. |
+| `--confusable` | Groups of characters that sound alike, each written out in full, with no ranges. Put commas or spaces between groups. Groups that share a character are merged. A group may hold only ASCII letters, ASCII digits and characters that your template can draw, so `B/D` and `B-E` are usually refused. |
 | `--alphabet` | What `*` is drawn from, as in `2-9A-HJ-NP-Z`. The default is `0-9A-Z`. Write no commas, spaces or square brackets. Any other character stands for itself, and a note lists any punctuation that's drawn. The alphabet doesn't change `#` or `?`, and a note lists whatever those can draw that it lacks. |
 
 Punctuation here is any visible ASCII character other than a letter or a digit. The dash of a range isn't part of the alphabet.
@@ -62,7 +62,7 @@ The proofs go from your template, confusable groups and budget to the text of th
 
 **The odds,** wherever they aren't refused as too large:
 - Two characters are confused just when a chain of your groups links them, and two codes collide just when they're the same or differ only in such characters. Fixed characters add nothing.
-- Punctuation that isn't in your alphabet is never confused with another character, so it links no sounds.
+- A character that your template can't draw is never confused with another, and so links no sounds, unless it's an ASCII letter or digit.
 - The collision and retry chances are exactly those of that list of draws.
 - The collision chance is exactly one just when live codes outnumber the distinguishable ones, and zero just when there are fewer than two.
 - No day has more live codes than the riskiest day, or a higher collision chance.

@@ -6,32 +6,38 @@ pub type Problem =
   | empty_alphabet
   | brackets
   | unreadable
-  | unreadable_confusable
   | incomplete(Char)
   | comma
   | repeated(Char)
   | bad_range(first: Char, last: Char)
   | stray_dash
   | lone_confusable(Char)
-  | stray_punctuation(Char)
+  | stray_confusable(Char)
 
 pub fn Problem.message(self) -> Text {
   match self {
     :empty_alphabet => "the alphabet is empty"
     :brackets => "the alphabet can't have [ or ]: leave out the brackets, as in A-Z0-9"
     :unreadable => "the alphabet can't have spaces or control characters"
-    :unreadable_confusable => "a control character can't be confusable"
-    :incomplete(char) =>
-      "U+{Int(char).hex(4).upper_ascii()} is invisible or only a part of a character, "
-        + "so it can't be drawn or confused"
+    :incomplete(char) => "{code_point(char)} is invisible or only a part of a character, "
+      + "so it can't be drawn or confused"
     :comma => "the alphabet can't have a comma: write it with no separators, as in A-Z0-9"
     :repeated(char) => "the alphabet has {char} twice"
     :bad_range(first, last) => "{first}-{last} isn't a rising range within 0-9, A-Z or a-z"
     :stray_dash => "a dash in the alphabet has to be in a range, or come first or last"
     :lone_confusable(char) => "{char} has nothing to be confused with: write groups, as in 0O,1IL"
-    :stray_punctuation(mark) => "a confusable group has {mark}, which isn't in the alphabet: "
-      + "write each group in full, with commas between groups, as in BCDE,MN"
+    :stray_confusable(char) =>
+      "a confusable group has {name_of(char)}, which your template can't draw: "
+        + "write each group in full, with commas between groups, as in BCDE,MN"
   }
+}
+
+fn code_point(char: Char) -> Text { "U+{Int(char).hex(4).upper_ascii()}" }
+
+fn name_of(char: Char) -> Text {
+  if char.is_unsafe_to_print() { return "{code_point(char)} (a control character)" }
+  if is_complete(char) { return "{char}" }
+  "{code_point(char)} (invisible or only a part of a character)"
 }
 
 // Whether a person sees this code point as one character, wherever it stands. One that can join a
@@ -48,10 +54,10 @@ fn check_complete(chars: [Char]) {
   }
 }
 
+pub fn is_ascii_alphanumeric(char: Char) -> Bool { char is '0'..='9' | 'A'..='Z' | 'a'..='z' }
+
 // Whether this is a visible ASCII character other than a letter or a digit.
-pub fn is_punctuation(char: Char) -> Bool {
-  char is '!'..='~' and char is not '0'..='9' | 'A'..='Z' | 'a'..='z'
-}
+pub fn is_punctuation(char: Char) -> Bool { char is '!'..='~' and not is_ascii_alphanumeric(char) }
 
 // The characters that one random place is drawn from. Each is as likely as any other.
 pub type Alphabet { pub readonly chars: List<Char> } where chars.size > 0
@@ -172,8 +178,6 @@ pub fn Confusables.parse(text: Str) -> Confusables {
       }
     }
 
-    if group.any(char => char.is_unsafe_to_print()) { fail Problem.unreadable_confusable }
-    check_complete(group)
     if Set.of(group).keys() is [char] { fail Problem.lone_confusable(char) }
     confusables.add(group)
   }
@@ -185,17 +189,18 @@ pub fn written_groups(text: Str) -> List<List<Char>> {
   text.replace(",", " ").words().map(word => word.char_list())
 }
 
-// Refuses groups with punctuation that the alphabet lacks, since it was likely meant as a separator
-// or a range, as in "B/D,M/N" or "B-E".
-pub fn check_punctuation(text: Str, alphabet: Alphabet) {
+// Refuses groups with anything but ASCII letters, ASCII digits and characters that are drawn. It
+// was likely meant as a separator or a range, as in "B/D,M/N" or "B-E".
+pub fn check_groups(text: Str, drawn: Set<Char>) {
   claim succeeds == every group in written_groups(text) {
-    every char in group { not is_punctuation(char) or alphabet.chars.has(char) }
+    every char in group { is_ascii_alphanumeric(char) or drawn.has(char) }
   }
 
-  allowed = Set.of(alphabet.chars)
   for group in written_groups(text) {
     for char in group {
-      if is_punctuation(char) and not allowed.has(char) { fail Problem.stray_punctuation(char) }
+      if not is_ascii_alphanumeric(char) and not drawn.has(char) {
+        fail Problem.stray_confusable(char)
+      }
     }
   }
 }

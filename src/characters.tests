@@ -38,8 +38,14 @@ test "groups that share a character are merged, even if the alphabet lacks it" {
   expect weights("0QX", "0O,OQ") == [2, 1]
 }
 
+// Reads groups as main does, for a template that draws these characters.
+fn read_groups(text: Str, drawn: [Char]) -> Confusables {
+  check_groups(text, Set.of(drawn))
+  Confusables.parse(text)
+}
+
 test "a group of one character, or with a control character, is refused" {
-  expect Confusables.parse("A\u{1b}") fails :unreadable_confusable
+  expect read_groups("A\u{1b}", ['A']) fails :stray_confusable('\u{1b}')
   expect Confusables.parse(each("0,O", "00")) fails :lone_confusable('0')
 }
 
@@ -56,10 +62,19 @@ const marks = `!"#$%&'()*+,-./:;<=>?@[\]^_` + "`\{|}~"
 
 expect chars_where(is_punctuation) == marks.char_list()
 
+test "of the characters that aren't drawn, a group can have only ASCII letters and digits" {
+  accepted = chars_where(char => {
+    confusables = read_groups("€{char}€", ['€']) catch _ { return false }
+    confusables.groups.any(group => group.has(char))
+  })
+
+  expect accepted == Alphabet.parse("0-9A-Za-z").chars
+}
+
 test "every character that an alphabet can have can be listed as confusable" {
   never_merged = chars_where(char => {
     alphabet = Alphabet.parse("A{char}") catch _ { return false }
-    confusables = Confusables.parse("A{char}") catch _ { return true }
+    confusables = read_groups("A{char}", alphabet.chars) catch _ { return true }
     confusables.merge(alphabet) != [2]
   })
 
@@ -78,7 +93,8 @@ test "an alphabet or a group has just the characters that a person sees in it" {
     // Besides a letter, these are a half of a flag, an emoji and the start of a Korean syllable.
     ["A{char}", "{char}A", "\u{1f1e6}{char}", "\u{1f44d}{char}", "\u{1100}{char}"].any(text => {
       alphabet: Alphabet? = Alphabet.parse(text) catch _ { none }
-      groups: List<List<Char>> = Confusables.parse(text).groups catch _ { [] }
+      drawn: List<Char> = alphabet?.chars else []
+      groups: List<List<Char>> = read_groups(text, drawn).groups catch _ { [] }
       seen = seen_count(text)
       (alphabet is some(read) and read.chars.size != seen)
         or groups.any(group => group.size != seen)

@@ -3,7 +3,7 @@ import cli
 import io
 import system
 import ./chance { Chance }
-import ./characters { Alphabet, Confusables, is_punctuation }
+import ./characters { Alphabet, Confusables, is_ascii_alphanumeric }
 import ./report
 import ./request { Request }
 import ./template { Template }
@@ -96,11 +96,11 @@ fn read_request(options: Options) -> Request {
       and result.lifetime == options.lifetime
   }
 
-  // Punctuation outside the alphabet is confused with nothing else, so it never links two sounds.
+  // Only an ASCII letter or digit, or a character that's drawn, can link two sounds.
   claim if succeeds {
     every mark: Char {
       every other: Char {
-        if is_punctuation(mark) and not result.template.alphabet.chars.has(mark) {
+        if not is_ascii_alphanumeric(mark) and not result.template.can_draw(mark) {
           result.confusables.confuses(mark, other) == (mark == other)
         }
       }
@@ -108,10 +108,10 @@ fn read_request(options: Options) -> Request {
   }
 
   alphabet = Alphabet.parse(options.alphabet) catch e { fail bad_input(e.message()) }
-  groups = options.confusable.join(",")
-  characters.check_punctuation(groups, alphabet) catch e { fail bad_input(e.message()) }
-  confusables = Confusables.parse(groups) catch e { fail bad_input(e.message()) }
   given = Template.parse(options.template, alphabet) catch e { fail bad_input(e.message) }
+  groups = options.confusable.join(",")
+  characters.check_groups(groups, given.drawn_chars()) catch e { fail bad_input(e.message()) }
+  confusables = Confusables.parse(groups) catch e { fail bad_input(e.message()) }
   budget = Chance.parse(options.budget)
     else fail bad_input("--budget has to be a chance from 0% to 100%, such as 0.1% or 1/1000")
   daily = read_volumes(options)

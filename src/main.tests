@@ -224,7 +224,6 @@ test "it exits with 2 for a mistake in the input" with scenarios {
         "'*' 5 -l 1 -b 1% -a A-C-E",
         "a dash in the alphabet has to be in a range, or come first or last",
       ),
-      ("'*' 5 -l 1 -b 1% -c 'A\u{1b}'", "a control character can't be confusable"),
       ("'*' 5 -l 1 -b 1% -c 0,O", "0 has nothing to be confused with: write groups, as in 0O,1IL"),
       ("BK-XXXX 5 -l 1 -b 1%", template.Problem.no_wildcard.message),
     ] {
@@ -251,26 +250,35 @@ test "brackets in the alphabet are refused, whatever else is wrong with it" with
   })
 }
 
-test "a group with punctuation that the alphabet lacks is refused" with scenarios {
+test "a group with a character that isn't drawn is refused, unless it's an ASCII letter or digit"
+    with scenarios {
   with_tool(() => {
-    for (arguments, mark) in [
-      ("'????' 50 -c B/D,M/N", '/'),
-      ("'????' 80 -c B-E", '-'),
-      ("'??-??' 80 -c B-E", '-'),
-      ("'****' 80 -c 'B - E'", '-'),
-      ("'****' 80 -a A-Z_ -c I_ -c 'BD;MN'", ';'),
-      (`'****' 80 -c 'B\D'`, '\\'),
+    for (arguments, name) in [
+      ("'????' 50 -c B/D,M/N", "/"),
+      ("'????' 50 -a A-Z/ -c B/D,M/N", "/"),
+      ("'????' 80 -c B-E", "-"),
+      ("'????' 80 -c B–E", "–"),
+      ("'????' 80 -a A-Z- -c B-E", "-"),
+      (`'\*????' 80 -a A-Z- -c B-E`, "-"),
+      ("'??-??' 80 -c B-E", "-"),
+      ("'É????' 80 -a A-ZÉ -c EÉ", "É"),
+      ("'****' 80 -c 'B - E'", "-"),
+      ("'****' 80 -a A-Z_ -c I_ -c 'BD;MN'", ";"),
+      (`'****' 80 -c 'B\D'`, `\`),
+      ("'*' 5 -c 'A\u{1b}'", "U+001B (a control character)"),
+      ("'*' 3 -a AEÉ -c EE\u{301}", "U+0301 (invisible or only a part of a character)"),
+      ("'*' 3 -c BD\u{a0}MN", "U+00A0 (invisible or only a part of a character)"),
     ] {
       expect run_command("{arguments} -l 1 -b 1%") == refused(
         2,
-        "a confusable group has {mark}, which isn't in the alphabet: "
+        "a confusable group has {name}, which your template can't draw: "
           + "write each group in full, with commas between groups, as in BCDE,MN",
       )
     }
   })
 }
 
-test "a link may be an undrawn letter, or punctuation from the alphabet" with scenarios {
+test "a link may be an undrawn letter, or any character that's drawn" with scenarios {
   with_tool(() => {
     direct = run_command("'****' 20 -l 1 -b 1% -a 0-9A-NP-Z -c 0Q").stdout
     expect direct.contains("Collision chance: about 0.01581% (1 in 6,324)")
@@ -278,20 +286,19 @@ test "a link may be an undrawn letter, or punctuation from the alphabet" with sc
       stdout: direct + "\nNote: these are listed as confusable, but are never drawn: O\n",
     }
 
-    expect run_command("'????' 50 -l 1 -b 1% -a A-Z/ -c B/D,M/N") == CommandResult {
-      stdout: run_command("'????' 50 -l 1 -b 1% -c BDMN").stdout
-        + "\nNote: these are listed as confusable, but are never drawn: /\n",
+    // The alphabet's note lists only ASCII punctuation.
+    merged = run_command("'****' 50 -l 1 -b 1% -a A-Za -c BDMNa").stdout
+    expect run_command("'****' 50 -l 1 -b 1% -a A-Z– -c B–D,M–N")
+      == CommandResult { stdout: merged }
+    expect run_command("'****' 50 -l 1 -b 1% -a A-Z/ -c B/D,M/N") == CommandResult {
+      stdout: merged + "\nNote: this punctuation is drawn as part of the alphabet: /\n",
     }
   })
 }
 
 test "an invisible character or a separate accent is refused, and isn't counted" with scenarios {
   with_tool(() => {
-    for (arguments, code) in [
-      ("-a AB\u{200b}", "200B"),
-      ("-a AE\u{301}", "0301"),
-      ("-a AEÉ -c EE\u{301}", "0301"),
-    ] {
+    for (arguments, code) in [("-a AB\u{200b}", "200B"), ("-a AE\u{301}", "0301")] {
       expect run_command("'*' 3 -l 1 -b 80% {arguments}") == refused(
         2,
         "U+{code} is invisible or only a part of a character, so it can't be drawn or confused",

@@ -75,7 +75,7 @@ def check_case(rng):
     alphabet = "".join(rng.sample("0159OIBD", rng.randint(3, 5)))
     alphabet += "".join(rng.sample(MARKS, rng.randint(0, 2))) + rng.choice(["", "", "-"])
     groups = rng.sample(["0O", "1I", "59", "BD", "OQ", "QB", "I7L"], rng.randint(0, 4))
-    groups += [rng.choice("0B") + rng.choice(alphabet[2:] + "/-") + "7"] * rng.randint(0, 1)
+    groups += [rng.choice("0B") + rng.choice(alphabet[2:] + "/-é") + "7"] * rng.randint(0, 1)
     given = list(rng.choice(["*", "**", "****", "#*", "?*", "*#", "?#"]))
     for fixed in rng.sample(["0", "O", "-", "é", " ", "\\#", "\\*", "\\\\"], rng.randint(0, 4)):
         given.insert(rng.randint(0, len(given)), fixed)
@@ -90,7 +90,8 @@ def check_case(rng):
     result = subprocess.run([os.environ["PROGRAM"], *arguments], capture_output=True, text=True)
     report = result.stdout
 
-    strays = [char for char in "".join(groups) if char in string.punctuation and char not in alphabet]
+    allowed = string.ascii_letters + string.digits + alphabet * ("*" in given)
+    strays = [char for char in "".join(groups) if char not in allowed]
     if strays:
         assert result.returncode == 2 and report == "" and f" {strays[0]}," in result.stderr, result
         return
