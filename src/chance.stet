@@ -17,6 +17,15 @@ pub spec fn Chance.exceeds(self, limit: Chance) -> Bool {
   @cases.value() * limit.total.value() > limit.cases.value() * @total.value()
 }
 
+// How this compares with `cases` out of a positive `total`.
+pub spec fn Chance.is_above(self, cases: Int, total: Int) -> Bool {
+  @cases.value() * total > cases * @total.value()
+}
+
+pub spec fn Chance.is_below(self, cases: Int, total: Int) -> Bool {
+  @cases.value() * total < cases * @total.value()
+}
+
 pub fn Chance.of(cases: Int, total: Int) -> Chance {
   require total > 0, 0 <= cases <= total
 
