@@ -142,16 +142,8 @@ fn Chance.rounded(self) -> Rounded {
   claim result.units > 0
   claim if 10_000 * @cases.value() <= 9999 * @total.value() { result.units < 100 * whole }
 
-  smallest = @total.mul_int(1000)  // The least number that has four digits.
-  var scaled = @cases.mul_int(100), decimals = 0
-  while scaled.compare(smallest) < 0 {
-    decreases max(smallest.value() - scaled.value(), 0)
-    invariant decimals >= 0 and scaled.value() == 100 * pow10(decimals) * @cases.value()
-
-    scaled = scaled.mul_int(10)
-    decimals += 1
-  }
-
+  (scaled, places) = @with_four_digits()
+  var decimals = places
   nearest = round(scaled, @total)
   proof never_rounds_to_certain(@cases.value(), @total.value(), decimals, nearest.value())
   is_exact = nearest.mul(@total).compare(scaled) == 0
@@ -162,6 +154,58 @@ fn Chance.rounded(self) -> Rounded {
   }
 
   Rounded { units, decimals, is_exact }
+}
+
+// Returns the fewest decimals that give the percentage four digits, and `cases` scaled so that
+// dividing it by `total` gives those digits.
+fn Chance.with_four_digits(self) -> (Integer, Size) {
+  require not @is_zero()
+  claim result.0.value() == 100 * pow10(result.1) * @cases.value()
+  claim 1000 * @total.value() <= result.0.value() < 10_000 * @total.value()
+
+  smallest = @total.mul_int(1000)  // The least number that has four digits.
+  var scaled = @cases.mul_int(100), decimals = 0
+  while scaled.compare(smallest) < 0 {
+    decreases max(smallest.value() - scaled.value(), 0)
+    invariant decimals >= 0 and scaled.value() == 100 * pow10(decimals) * @cases.value()
+    invariant scaled.value() < 10_000 * @total.value()
+
+    scaled = scaled.mul_int(10)
+    decimals += 1
+  }
+
+  (scaled, decimals)
+}
+
+pub type Direction = down | up
+
+// Whether the text is a percentage with four significant digits, which is this chance or the
+// nearest one in that direction.
+pub spec fn Chance.is_rounded(self, direction: Direction, text: [u8]) -> Bool {
+  number = text.strip_suffix("%") else return false
+  (units, whole) = read_number(number)
+  1000 <= units <= 9999 and match direction {
+    :down => not @is_below(units, 100 * whole) and @is_below(units + 1, 100 * whole)
+    :up => not @is_above(units, 100 * whole) and @is_above(units - 1, 100 * whole)
+  }
+}
+
+// Returns a percentage such as "0.1760%", which is still a bound if this chance is one.
+pub fn Chance.rounded_toward(self, direction: Direction) -> Text {
+  require not @is_zero()
+  claim @is_rounded(direction, result)
+
+  (scaled, decimals) = @with_four_digits()
+  division = scaled.div_rem_floor(@total) else panic("the total is positive")
+  below = division.quotient.to_int() else panic("it has four digits")
+  units = if direction is :up and not division.remainder.is_zero() { below + 1 } else { below }
+  number = if units == 10_000 {
+    with_point(1000, decimals - 1)
+  } else {
+    with_point(units, decimals)
+  }
+
+  "{number}%"
 }
 
 fn with_point(units: Int, decimals: Size) -> Text {

@@ -58,3 +58,22 @@ test "a percentage is within half of its last digit" (cases: u32, others: u32) {
   expect error.mul_int(2).compare(chance.total) <= 0
   expect (word == "exactly") == error.is_zero()
 }
+
+fn both_ways(cases: Int, total: Int) -> Text {
+  Direction.all.map(direction => Chance.of(cases, total).rounded_toward(direction)).join(" ")
+}
+
+test "a bound is rounded outward to four significant digits, and keeps its trailing zeros" {
+  expect both_ways(2, 3) == "66.66% 66.67%"
+  expect both_ways(1, 3) == "33.33% 33.34%"
+  expect both_ways(1, 100) == "1.000% 1.000%"
+  expect both_ways(1, 800) == "0.1250% 0.1250%"
+  expect both_ways(3, 7_000_000) == "0.00004285% 0.00004286%"
+  expect both_ways(1_000_000_001, 100_000_000_000) == "1.000% 1.001%"
+}
+
+test "a bound that rounds up to a power of ten still has four digits" {
+  expect both_ways(99_991, 100_000_000) == "0.09999% 0.1000%"
+  expect both_ways(99_991, 1_000_000) == "9.999% 10.00%"
+  expect both_ways(99_991, 100_000) == "99.99% 100.0%"
+}
