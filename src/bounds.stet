@@ -30,6 +30,14 @@ pub spec fn Risk.holds(self, weights: [Int], live: Int) -> Bool {
   }
 }
 
+// The most that the collision chance may be.
+pub spec fn Risk.highest(self) -> Chance {
+  match self {
+    :exact(found) => found.collision
+    :bounded(bounds) => bounds.most_collision
+  }
+}
+
 // Which side of the budget the collision chance is on. It's open if bounds can't tell.
 pub type Side = within | over | open
 

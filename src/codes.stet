@@ -3,6 +3,7 @@
 part proofs/codes, proofs/weights
 
 import big
+import ./bounds { Bounds }
 import ./chance { Chance }
 import ./characters { Confusables, distinct }
 import ./odds { Odds, all_draws, clean_draws }
@@ -63,6 +64,24 @@ pub spec fn are_exact(found: Odds, codes: [[Char]], confusables: Confusables, li
     } else {
       found.retry.equals(retries, tries.size)
     }
+}
+
+// Whether the chances that `are_exact` asks for lie within the bounds, and neither is certain.
+pub spec fn are_bounded(
+  found: Bounds,
+  codes: [[Char]],
+  confusables: Confusables,
+  live: Int,
+) -> Bool {
+  all = draws(codes, live).size
+  colliding = collisions(codes, confusables, live)
+  tries = draws(codes, live).filter(draw => reaches_last(draw, confusables))
+  retries = tries.count(draw => has_collision(draw, confusables))
+  colliding < all
+    and retries < tries.size
+    and not found.least_collision.is_above(colliding, all)
+    and not found.most_collision.is_below(colliding, all)
+    and not found.most_retry.is_below(retries, tries.size)
 }
 
 // The number of codes that can be told apart.

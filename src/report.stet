@@ -1,6 +1,7 @@
 // Words a plan for the person who asked for it.
 import big { Integer }
-import ./chance { Chance }
+import ./bounds { Risk }
+import ./chance { Chance, Direction }
 import ./characters { Confusables, is_punctuation }
 import ./request { Request }
 import ./sizing { Assessment, Plan }
@@ -10,15 +11,20 @@ import ./volumes { Lifetime, Volumes }
 // How the odds are written.
 pub type Notation = percentage | fraction
 
+const open_verdict = "The bounds can't tell if your template is within the budget."
+
 pub fn text(request: Request, plan: Plan, notation: Notation) -> Text {
   proved require request.is_answered_by(plan)
   claim terminates
 
-  // It says "within" just when the given template meets the budget on every day.
+  // Unless bounds leave it open, it says "within" just when the given template meets the budget on
+  // every day.
   spec top = heading(plan, request.budget)
   spec side = if request.stays_within(request.template, request.budget) { "within" } else { "over" }
   claim match plan.given {
     none => result.starts_with("{top}\nYour template's odds are too large")
+    some(given) if given.risk.side(request.budget) is :open =>
+      result.starts_with("{top}\n{open_verdict}\n{details(request.template, given, notation)}")
     some(given) => result.starts_with(
       "{top}\nYour template is {side} the budget.\n{details(request.template, given, notation)}"
     )
@@ -26,7 +32,7 @@ pub fn text(request: Request, plan: Plan, notation: Notation) -> Text {
 
   // The template that it recommends is the shortest within the budget, and the odds are its own.
   claim if plan.advice is some(:shortest(found)) {
-    shown = request.template.resized(found.length())
+    shown = request.template.resized(found.length)
     request.has_shortest(shown)
       and request.is_assessed(shown, found, plan.day.live)
       and if shown == request.template {
@@ -61,15 +67,20 @@ fn heading(plan: Plan, budget: Chance) -> Text {
 fn verdict(plan: Plan, given: Template, budget: Chance, notation: Notation) -> Text {
   assessment =
     plan.given else return "Your template's odds are too large a job to work out exactly.\n"
-  side = if assessment.odds.collision.is_at_most(budget) { "within" } else { "over" }
-  "Your template is {side} the budget.\n" + details(given, assessment, notation)
+  sentence = match assessment.risk.side(budget) {
+    :within => "Your template is within the budget."
+    :over => "Your template is over the budget."
+    :open => open_verdict
+  }
+
+  "{sentence}\n" + details(given, assessment, notation)
 }
 
 fn advice(plan: Plan, given: Template, notation: Notation) -> Text {
   answer = plan.advice else return "The shortest length is too large a job to work out exactly.\n"
   match answer {
     :shortest(found) => {
-      shown = given.resized(found.length())
+      shown = given.resized(found.length)
       if shown == given {
         return "That's also the shortest length within the budget.\n"
       }
@@ -85,17 +96,75 @@ fn advice(plan: Plan, given: Template, notation: Notation) -> Text {
 fn details(shown: Template, assessment: Assessment, notation: Notation) -> Text {
   claim result.starts_with(row("Template", shown.text()))
   claim result.ends_with(
-    row("Collision chance", notation.write(assessment.odds.collision))
-      + row("Retry chance", notation.write(assessment.odds.retry))
+    row("Collision chance", notation.collision(assessment.risk))
+      + row("Retry chance", notation.retry(assessment.risk))
   )
 
-  length = "{shown.length().with_noun("character")}, {assessment.length().with_commas()} random"
+  length = "{shown.length().with_noun("character")}, {assessment.length.with_commas()} random"
   row("Template", shown.text())
     + row("Length", length)
-    + row("Possible codes", with_commas(assessment.sounds.code_count))
-    + row("Distinguishable", with_commas(assessment.sounds.sound_count))
-    + row("Collision chance", notation.write(assessment.odds.collision))
-    + row("Retry chance", notation.write(assessment.odds.retry))
+    + row("Possible codes", with_commas(assessment.code_count))
+    + row("Distinguishable", with_commas(assessment.sound_count))
+    + row("Collision chance", notation.collision(assessment.risk))
+    + row("Retry chance", notation.retry(assessment.risk))
+}
+
+fn Notation.collision(self, risk: Risk) -> Text {
+  claim result == match risk {
+    :exact(found) => @write(found.collision)
+    :bounded(found) => "{@at_least(found.least_collision)}, {@at_most(found.most_collision)}"
+  }
+
+  match risk {
+    :exact(found) => @write(found.collision)
+    :bounded(found) => "{@at_least(found.least_collision)}, {@at_most(found.most_collision)}"
+  }
+}
+
+fn Notation.retry(self, risk: Risk) -> Text {
+  claim result == match risk {
+    :exact(found) => @write(found.retry)
+    :bounded(found) => @at_most(found.most_retry)
+  }
+
+  match risk {
+    :exact(found) => @write(found.retry)
+    :bounded(found) => @at_most(found.most_retry)
+  }
+}
+
+fn Notation.at_least(self, bound: Chance) -> Text {
+  claim result.bytes.strip_prefix("at least ") is some(number) and @shows(bound, :down, number)
+
+  "at least " + @write_bound(bound, :down)
+}
+
+// Bounds are only given for chances that aren't certain, so "under 100%" is always true.
+fn Notation.at_most(self, bound: Chance) -> Text {
+  claim if self is :fraction and bound.equals(1, 1) {
+    result == "under 1"
+  } else if self is :percentage and bound.is_above(9999, 10_000) {
+    result == "under 100%"
+  } else {
+    result.bytes.strip_prefix("at most ") is some(number) and @shows(bound, :up, number)
+  }
+
+  match self {
+    :fraction if bound.is_one() => "under 1"
+    :percentage if not bound.is_at_most(Chance.of(9999, 10_000)) => "under 100%"
+    else => "at most " + @write_bound(bound, :up)
+  }
+}
+
+spec fn Notation.shows(self, bound: Chance, direction: Direction, number: [u8]) -> Bool {
+  if self is :fraction { bound.is_fraction(number) } else { bound.is_rounded(direction, number) }
+}
+
+fn Notation.write_bound(self, bound: Chance, direction: Direction) -> Text {
+  match self {
+    :percentage => bound.rounded_toward(direction)
+    :fraction => bound.fraction_text()
+  }
 }
 
 fn Notation.write(self, chance: Chance) -> Text {

@@ -26,18 +26,25 @@ pub spec fn Request.stays_within(self, shown: Template, limit: Chance) -> Bool {
   }
 }
 
-// Whether the assessment has the template's exact numbers for `live` codes, and its collision
-// chance speaks for every day.
+// Whether the assessment is true of the template for `live` codes, and its collision chance, or the
+// upper bound on it, speaks for every day.
 pub spec fn Request.is_assessed(self, shown: Template, assessment: Assessment, live: Int) -> Bool {
-  assessment.length() == shown.random_length()
-    and assessment.sounds.code_count.value() == shown.codes().size
-    and assessment.sounds.sound_count.value() == codes.distinguishable(shown.codes(), @confusables)
-    and codes.are_exact(assessment.odds, shown.codes(), @confusables, live)
-    and assessment.odds.collision.equals(1, 1)
-      == (live > codes.distinguishable(shown.codes(), @confusables))
-    and assessment.odds.collision.equals(0, 1) == (live < 2)
-    and @stays_within(shown, assessment.odds.collision)
-    and assessment.odds.collision.exceeds(@budget) != @stays_within(shown, @budget)
+  sound_count = codes.distinguishable(shown.codes(), @confusables)
+  risk_is_right = match assessment.risk {
+    :exact(found) => codes.are_exact(found, shown.codes(), @confusables, live)
+      and found.collision.equals(1, 1) == (live > sound_count)
+      and found.collision.equals(0, 1) == (live < 2)
+    :bounded(found) =>
+      codes.are_bounded(found, shown.codes(), @confusables, live) and 2 <= live <= sound_count
+  }
+
+  side = assessment.risk.side(@budget)
+  assessment.length == shown.random_length()
+    and assessment.code_count.value() == shown.codes().size
+    and assessment.sound_count.value() == sound_count
+    and risk_is_right
+    and @stays_within(shown, assessment.risk.highest())
+    and (side is :open or (side is :within) == @stays_within(shown, @budget))
 }
 
 // Whether `shown` is the given template at a length that meets the budget, and no shorter one does.
@@ -66,8 +73,8 @@ pub spec fn Request.is_answered_by(self, plan: Plan) -> Bool {
   advice_is_right = match plan.advice {
     none => true
     some(:zero_budget | :single_sound) => @has_no_length()
-    some(:shortest(found)) => found.length() >= 1 and every shown: Template {
-      if shown.is_resized(@template) and shown.random_length() == found.length() {
+    some(:shortest(found)) => found.length >= 1 and every shown: Template {
+      if shown.is_resized(@template) and shown.random_length() == found.length {
         @has_shortest(shown) and @is_assessed(shown, found, live)
       }
     }
@@ -117,7 +124,7 @@ pub fn Request.plan(self) -> Plan {
   plan = sizing.plan(places, @daily, @lifetime, @budget)
   proof {
     promised_by_places(self, places, plan.day)
-    if plan.given is some(given) { assessed_by_places(self, @template, given, plan.day) }
+    if plan.given is some(given) { assessed_by_places(self, @template, places, given, plan.day) }
     match plan.advice {
       none => {}
       some(:shortest(found)) => shortest_by_places(self, places, found, plan.day)

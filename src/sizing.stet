@@ -1,6 +1,8 @@
 // Assesses a template on its riskiest day, and finds the shortest length within a budget.
 part proofs/sizing
 
+import big { Integer }
+import ./bounds { Risk }
 import ./chance { Chance }
 import ./odds { Live, Odds, is_within }
 import ./sounds { Place, Sounds, weights_of }
@@ -19,13 +21,27 @@ pub spec fn resized(places: Places, length: Int) -> [Place] {
   resized(places, length - 1) + [places[min(length, places.size) - 1]]
 }
 
-// How a template does on the riskiest day.
-pub data Assessment { sounds: Sounds, odds: Odds }
+// How a template with `length` random characters does on the riskiest day.
+pub data Assessment { length: Int, code_count: Integer, sound_count: Integer, risk: Risk }
 
-pub fn Assessment.length(self) -> Int { @sounds.places.size }
+fn Assessment.exact(heard: Sounds, take found: Odds) -> Assessment {
+  Assessment {
+    length: heard.places.size,
+    code_count: heard.code_count,
+    sound_count: heard.sound_count,
+    risk: :exact(found),
+  }
+}
+
+pub spec fn Assessment.is_true_of(self, places: [Place], live: Int) -> Bool {
+  @length == places.size
+    and @code_count.value() == weights_of(places).sum()
+    and @sound_count.value() == weights_of(places).size
+    and @risk.holds(weights_of(places), live)
+}
 
 pub spec fn Assessment.is_exact(self, places: [Place], live: Int) -> Bool {
-  @sounds.places == places and @odds.are_exact(weights_of(places), live)
+  @is_true_of(places, live) and @risk is :exact(_)
 }
 
 pub type Advice =
@@ -77,23 +93,23 @@ pub fn plan(
   claim if result.given is some(given) { given.is_exact(places, result.day.live) }
   claim if result.given is some(given) {
     every day: Int {
-      is_within(places, live_on(day, daily, lifetime), given.odds.collision)
+      is_within(places, live_on(day, daily, lifetime), given.risk.highest())
     }
   }
 
   // The recommended length meets the budget on every day, and no shorter one does.
   claim if result.advice is some(:shortest(found)) {
-    found.length() >= 1 and found.is_exact(resized(places, found.length()), result.day.live)
+    found.length >= 1 and found.is_exact(resized(places, found.length), result.day.live)
   }
 
   claim if result.advice is some(:shortest(found)) {
     every day: Int {
-      is_within(found.sounds.places, live_on(day, daily, lifetime), budget)
+      is_within(resized(places, found.length), live_on(day, daily, lifetime), budget)
     }
   }
 
   claim if result.advice is some(:shortest(found)) {
-    none_within(places, found.length() - 1, result.day.live, budget)
+    none_within(places, found.length - 1, result.day.live, budget)
   }
 
   // It only says that no length will do if that's so.
@@ -112,16 +128,19 @@ pub fn plan(
   day = volumes.riskiest_day(daily, lifetime)
   advice: Advice? = advise(places, day.live, budget, allowance) catch work.TooLarge(_) { none }
   if advice is some(:shortest(found)) {
-    proof within_on_every_day(found.sounds.places, daily, lifetime, day.live, budget)
-    if found.length() == places.size {
+    proof within_on_every_day(resized(places, found.length), daily, lifetime, day.live, budget)
+    if found.length == places.size {
       proof resized_to_fit(places, places.size)
-      proof no_day_is_riskier(found, daily, lifetime, day.live)
+      proof no_day_is_riskier(found, places, daily, lifetime, day.live)
       return Plan { day, given: found, advice }
     }
   }
 
   given: Assessment? = assess(places, day.live, allowance) catch work.TooLarge(_) { none }
-  proof if given is some(assessment) { no_day_is_riskier(assessment, daily, lifetime, day.live) }
+  proof if given is some(assessment) {
+    no_day_is_riskier(assessment, places, daily, lifetime, day.live)
+  }
+
   Plan { day, given, advice }
 }
 
@@ -142,15 +161,15 @@ fn assess(places: Places, live: Live, allowed: Allowance) -> Assessment {
 
   proof if is_promised { work_of_length(places, heard, live) }
   allowance.check(work.of_odds(heard, live))
-  Assessment { sounds: heard, odds: odds.of(heard, live) }
+  Assessment.exact(heard, odds.of(heard, live))
 }
 
 fn advise(places: Places, live: Live, budget: Chance, allowed: Allowance) -> Advice {
   claim if succeeds and result is :shortest(found) {
-    found.length() >= 1
-      and found.is_exact(resized(places, found.length()), live)
-      and is_within(found.sounds.places, live, budget)
-      and none_within(places, found.length() - 1, live, budget)
+    found.length >= 1
+      and found.is_exact(resized(places, found.length), live)
+      and is_within(resized(places, found.length), live, budget)
+      and none_within(places, found.length - 1, live, budget)
   }
 
   claim if succeeds and result is not :shortest(_) {
@@ -195,7 +214,7 @@ fn advise(places: Places, live: Live, budget: Chance, allowed: Allowance) -> Adv
     // Longer codes only take more work, so there's no use in going on past one that's too large.
     allowance.check(work.of_odds(heard, live))
     if odds_within(heard, live, budget, edit allowance) is some(found) {
-      return :shortest(Assessment { sounds: heard, odds: found })
+      return :shortest(Assessment.exact(heard, found))
     }
   }
 }

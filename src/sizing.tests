@@ -6,11 +6,16 @@ fn places_of(weights: [Weights]) -> Places { weights.map(place => Frozen.of(plac
 
 fn advised(places: [Weights], live: Live, budget: Chance) -> Text {
   match plan(places_of(places), [live], 1, budget).advice {
-    some(:shortest(found)) => "{found.length()}"
+    some(:shortest(found)) => "{found.length}"
     some(:zero_budget) => "zero budget"
     some(:single_sound) => "single sound"
     none => "too large"
   }
+}
+
+fn exact_collision(assessment: Assessment?) -> Chance {
+  some(:exact(found)) = assessment?.risk else panic("the odds are exact")
+  found.collision
 }
 
 test "a chance that equals the budget is within it" {
@@ -20,8 +25,8 @@ test "a chance that equals the budget is within it" {
 
 test "a template that's longer than it needs to be is shortened" {
   result = plan(places_of(List.filled(8, digit)), [2], 1, Chance.of(1, 100))
-  expect result.given?.odds.collision.fraction_text() == "1/100000000"
-  expect result.advice is some(:shortest(found)) and found.length() == 2
+  expect exact_collision(result.given).fraction_text() == "1/100000000"
+  expect result.advice is some(:shortest(found)) and found.length == 2
 }
 
 test "confusable characters call for a longer code" {
@@ -53,7 +58,7 @@ test "volumes that are too large are refused before any long work" {
 
 test "outnumbered sounds take no work, however large the volume" {
   result = plan(places_of([digit, digit]), [volumes.max_volume], 1, Chance.of(1, 2))
-  expect result.given?.odds.collision.is_one() == true
+  expect exact_collision(result.given).is_one()
   expect result.advice is none
 }
 
@@ -61,7 +66,7 @@ test "a template that's too long to assess still gets advice" {
   result =
     plan(places_of(List.filled(1000, digit)), [2], 1, Chance.of(1, 100), Allowance { left: 10_000 })
   expect result.given is none
-  expect result.advice is some(:shortest(found)) and found.length() == 2
+  expect result.advice is some(:shortest(found)) and found.length == 2
 }
 
 test "a long search is refused, even if each length takes little work" {
@@ -108,7 +113,7 @@ fn meets_budget(places: [Place], daily: Week, lifetime: Few, budget: Chance) -> 
       if issued <= day < issued + lifetime { live += volume }
     }
 
-    if not assess(copy places, live, Allowance {}).odds.collision.is_at_most(budget) {
+    if not exact_collision(assess(copy places, live, Allowance {})).is_at_most(budget) {
       return false
     }
   }

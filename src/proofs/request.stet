@@ -27,16 +27,25 @@ proof fn busiest_day_decides(
   }
 }
 
-proof fn assessed_by_places(request: Request, shown: Template, found: Assessment, busiest: Day) {
-  require shown.has_places(found.sounds.places, request.confusables), request.is_busiest(busiest)
-  require found.is_exact(found.sounds.places, busiest.live)
+proof fn assessed_by_places(
+  request: Request,
+  shown: Template,
+  places: [Place],
+  found: Assessment,
+  busiest: Day,
+) {
+  require shown.has_places(places, request.confusables), request.is_busiest(busiest)
+  require found.is_true_of(places, busiest.live)
   claim request.is_assessed(shown, found, busiest.live)
 
-  places = found.sounds.places
   template.places_count_codes(shown, places, request.confusables)
-  template.places_decide_the_odds(shown, places, request.confusables, busiest.live, found.odds)
-  odds.exact_odds_at_the_ends(found.odds, places, busiest.live)
-  busiest_day_decides(request, shown, places, busiest, found.odds.collision)
+  if found.risk is :exact(exact) {
+    template.places_decide_the_odds(shown, places, request.confusables, busiest.live, exact)
+    odds.exact_odds_at_the_ends(exact, places, busiest.live)
+  }
+
+  busiest_day_decides(request, shown, places, busiest, found.risk.highest())
+  busiest_day_decides(request, shown, places, busiest, request.budget)
 }
 
 proof fn resized_by_places(request: Request, places: Places, other: Template, busiest: Day) {
@@ -65,16 +74,16 @@ proof fn shorter_by_places(request: Request, places: Places, longest: Int, busie
 
 proof fn shortest_by_places(request: Request, places: Places, found: Assessment, busiest: Day) {
   require request.template.has_places(places, request.confusables), request.is_busiest(busiest)
-  require found.is_exact(resized(places, found.length()), busiest.live)
-  require odds.is_within(found.sounds.places, busiest.live, request.budget)
-  require none_within(places, found.length() - 1, busiest.live, request.budget)
+  require found.is_true_of(resized(places, found.length), busiest.live)
+  require odds.is_within(resized(places, found.length), busiest.live, request.budget)
+  require none_within(places, found.length - 1, busiest.live, request.budget)
   claim every shown: Template {
-    if shown.is_resized(request.template) and shown.random_length() == found.length() {
+    if shown.is_resized(request.template) and shown.random_length() == found.length {
       request.has_shortest(shown) and request.is_assessed(shown, found, busiest.live)
     }
   } by {
-    assessed_by_places(request, shown, found, busiest)
-    shorter_by_places(request, places, found.length() - 1, busiest)
+    assessed_by_places(request, shown, resized(places, found.length), found, busiest)
+    shorter_by_places(request, places, found.length - 1, busiest)
   }
 }
 

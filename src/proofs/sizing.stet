@@ -20,14 +20,20 @@ proof fn within_on_every_day(
   }
 }
 
-proof fn no_day_is_riskier(found: Assessment, daily: Volumes, lifetime: Int, most: Int) {
+proof fn no_day_is_riskier(
+  found: Assessment,
+  places: [Place],
+  daily: Volumes,
+  lifetime: Int,
+  most: Int,
+) {
   require every day: Int { live_on(day, daily, lifetime) <= most }
-  require found.odds.are_exact(weights_of(found.sounds.places), most)
+  require found.is_true_of(places, most)
   claim every day: Int {
-    is_within(found.sounds.places, live_on(day, daily, lifetime), found.odds.collision)
+    is_within(places, live_on(day, daily, lifetime), found.risk.highest())
   }
 
-  within_on_every_day(found.sounds.places, daily, lifetime, most, found.odds.collision)
+  within_on_every_day(places, daily, lifetime, most, found.risk.highest())
 }
 
 proof fn zero_is_out_of_reach(places: Places, longest: Int, live: Int, budget: Chance) {
