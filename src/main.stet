@@ -136,6 +136,7 @@ fn answer(request: Request, notation: report.Notation) -> Outcome {
     else fail too_large("{plan.day.live.with_noun("live code")} with this template and budget")
   match advice {
     :shortest(_) => :sized
+    :safe(_) => :too_large
     :zero_budget | :single_sound => :no_length
   }
 }

@@ -12,6 +12,7 @@ import ./volumes { Lifetime, Volumes }
 pub type Notation = percentage | fraction
 
 const open_verdict = "The bounds can't tell if your template is within the budget."
+const safe_advice = "This length is within the budget, but a shorter one may be too."
 
 pub fn text(request: Request, plan: Plan, notation: Notation) -> Text {
   proved require request.is_answered_by(plan)
@@ -42,6 +43,14 @@ pub fn text(request: Request, plan: Plan, notation: Notation) -> Text {
           "\nThis is the shortest length within the budget.\n{details(shown, found, notation)}"
         )
       }
+  }
+
+  // If the shortest isn't known, it says so, and what it recommends still meets the budget.
+  claim if plan.advice is some(:safe(found)) {
+    shown = request.template.resized(found.length)
+    request.stays_within(shown, request.budget)
+      and request.is_assessed(shown, found, plan.day.live)
+      and result.ends_with("\n{safe_advice}\n{details(shown, found, notation)}")
   }
 
   // Nothing is recommended if there's no length to recommend, or if it isn't known.
@@ -87,6 +96,7 @@ fn advice(plan: Plan, given: Template, notation: Notation) -> Text {
 
       "This is the shortest length within the budget.\n" + details(shown, found, notation)
     }
+    :safe(found) => "{safe_advice}\n" + details(given.resized(found.length), found, notation)
     :zero_budget => "No length is within a budget of 0, since two codes may always be the same.\n"
     :single_sound =>
       "No length is within the budget, since the last random character has only one sound.\n"

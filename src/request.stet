@@ -73,6 +73,11 @@ pub spec fn Request.is_answered_by(self, plan: Plan) -> Bool {
   advice_is_right = match plan.advice {
     none => true
     some(:zero_budget | :single_sound) => @has_no_length()
+    some(:safe(found)) => found.length >= 1 and every shown: Template {
+      if shown.is_resized(@template) and shown.random_length() == found.length {
+        @stays_within(shown, @budget) and @is_assessed(shown, found, live)
+      }
+    }
     some(:shortest(found)) => found.length >= 1 and every shown: Template {
       if shown.is_resized(@template) and shown.random_length() == found.length {
         @has_shortest(shown) and @is_assessed(shown, found, live)
@@ -127,6 +132,7 @@ pub fn Request.plan(self) -> Plan {
     if plan.given is some(given) { assessed_by_places(self, @template, places, given, plan.day) }
     match plan.advice {
       none => {}
+      some(:safe(found)) => safe_by_places(self, places, found, plan.day)
       some(:shortest(found)) => shortest_by_places(self, places, found, plan.day)
       some(:zero_budget | :single_sound) => no_length_by_places(self, places, plan.day)
     }

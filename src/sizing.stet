@@ -2,7 +2,7 @@
 part proofs/sizing
 
 import big { Integer }
-import ./bounds { Risk }
+import ./bounds { Risk, Tally }
 import ./chance { Chance }
 import ./odds { Live, Odds, is_within }
 import ./sounds { Place, Sounds, weights_of }
@@ -33,6 +33,15 @@ fn Assessment.exact(heard: Sounds, take found: Odds) -> Assessment {
   }
 }
 
+fn Assessment.by_bounds(tally: Tally, live: Live) -> Assessment {
+  Assessment {
+    length: tally.places.size,
+    code_count: tally.code_count,
+    sound_count: tally.sound_count,
+    risk: bounds.of(tally, live),
+  }
+}
+
 pub spec fn Assessment.is_true_of(self, places: [Place], live: Int) -> Bool {
   @length == places.size
     and @code_count.value() == weights_of(places).sum()
@@ -44,13 +53,32 @@ pub spec fn Assessment.is_exact(self, places: [Place], live: Int) -> Bool {
   @is_true_of(places, live) and @risk is :exact(_)
 }
 
+// Whether it's true of the template at its length, which meets the budget.
+pub spec fn Assessment.is_recommendable(self, places: Places, live: Int, budget: Chance) -> Bool {
+  @length >= 1
+    and @is_true_of(resized(places, @length), live)
+    and @risk.side(budget) is :within
+    and is_within(resized(places, @length), live, budget)
+}
+
 pub type Advice =
   | shortest(Assessment)
-  | zero_budget   // Two codes may always turn out the same, however long they are.
-  | single_sound  // The last place has only one sound, so repeating it doesn't help.
+  | safe(Assessment)  // Bounds show that it's within the budget, but a shorter one may be too.
+  | zero_budget       // Two codes may always turn out the same, however long they are.
+  | single_sound      // The last place has only one sound, so repeating it doesn't help.
 
-// The parts that are too large for exact work are none.
+// With bounds, only the parts that they leave open are worked out exactly.
+pub type Method = exact | bounds
+
+// A part that's too large for exact work has what the bounds say of it, or else is none.
 pub data Plan { day: Day, given: Assessment?, advice: Advice? }
+
+pub fn Plan.has_verdict(self, budget: Chance) -> Bool {
+  @given is some(given) and given.risk.side(budget) is not :open
+}
+
+// Whether it has the shortest length, or knows that there's none.
+pub fn Plan.has_final_advice(self) -> Bool { @advice is some(advice) and advice is not :safe(_) }
 
 // Whether every length from 1 to `longest` is over the budget.
 pub spec fn none_within(places: Places, longest: Int, live: Int, budget: Chance) -> Bool {
@@ -78,31 +106,39 @@ pub spec fn is_advice_promised(places: Places, live: Int, budget: Chance) -> Boo
 pub spec fn is_ample(allowance: Allowance) -> Bool { allowance.left >= 15_000_000_000 }
 
 // The search and the given template each get the whole allowance, so that either can be answered
-// without the other.
+// without the other. Bounds don't take from it, so they never cost an answer.
 pub fn plan(
   places: Places,
   daily: Volumes,
   lifetime: Lifetime,
   budget: Chance,
   allowance: Allowance = Allowance {},
+  method: Method = :exact,
 ) -> Plan {
   claim result.day.live == live_on(result.day.number, daily, lifetime)
   claim every day: Int { live_on(day, daily, lifetime) <= result.day.live }
 
-  // The given template's odds are exact, and no day is riskier than the one that's reported.
-  claim if result.given is some(given) { given.is_exact(places, result.day.live) }
+  // Nothing is bounded unless that's asked for.
+  claim if method is :exact {
+    (if result.given is some(given) { given.risk is :exact(_) })
+      and (if result.advice is some(:shortest(found)) { found.risk is :exact(_) })
+      and result.advice is not some(:safe(_))
+  }
+
+  // The given template's odds are right, and no day is riskier than the one that's reported.
+  claim if result.given is some(given) { given.is_true_of(places, result.day.live) }
   claim if result.given is some(given) {
     every day: Int {
       is_within(places, live_on(day, daily, lifetime), given.risk.highest())
     }
   }
 
-  // The recommended length meets the budget on every day, and no shorter one does.
-  claim if result.advice is some(:shortest(found)) {
-    found.length >= 1 and found.is_exact(resized(places, found.length), result.day.live)
+  // A recommended length meets the budget on every day, and is only called the shortest if it is.
+  claim if result.advice is some(:shortest(found) | :safe(found)) {
+    found.is_recommendable(places, result.day.live, budget)
   }
 
-  claim if result.advice is some(:shortest(found)) {
+  claim if result.advice is some(:shortest(found) | :safe(found)) {
     every day: Int {
       is_within(resized(places, found.length), live_on(day, daily, lifetime), budget)
     }
@@ -118,30 +154,46 @@ pub fn plan(
   }
 
   claim if is_ample(allowance) and are_odds_promised(places, result.day.live) {
-    result.given is not none
+    result.has_verdict(budget)
   }
 
   claim if is_ample(allowance) and is_advice_promised(places, result.day.live, budget) {
-    result.advice is not none
+    result.has_final_advice()
   }
 
   day = volumes.riskiest_day(daily, lifetime)
-  advice: Advice? = advise(places, day.live, budget, allowance) catch work.TooLarge(_) { none }
-  if advice is some(:shortest(found)) {
-    proof within_on_every_day(resized(places, found.length), daily, lifetime, day.live, budget)
-    if found.length == places.size {
-      proof resized_to_fit(places, places.size)
-      proof no_day_is_riskier(found, places, daily, lifetime, day.live)
-      return Plan { day, given: found, advice }
+  var answer = Plan { day, given: none, advice: none }
+  if method is :bounds {
+    answer.given = bound(places, day.live, allowance) catch work.TooLarge(_) { none }
+    answer.advice = advise_by_bounds(places, day.live, budget, allowance) catch work.TooLarge(_) {
+      none
     }
   }
 
-  given: Assessment? = assess(places, day.live, allowance) catch work.TooLarge(_) { none }
-  proof if given is some(assessment) {
-    no_day_is_riskier(assessment, places, daily, lifetime, day.live)
+  if not answer.has_final_advice() {
+    answer.advice = advise(places, day.live, budget, allowance) catch work.TooLarge(_) {
+      answer.advice
+    }
   }
 
-  Plan { day, given, advice }
+  if not answer.has_verdict(budget) {
+    if answer.advice is some(:shortest(found)) and found.length == places.size {
+      proof resized_to_fit(places, places.size)
+      answer.given = found
+    } else {
+      answer.given = assess(places, day.live, allowance) catch work.TooLarge(_) { answer.given }
+    }
+  }
+
+  proof if answer.given is some(given) {
+    no_day_is_riskier(given, places, daily, lifetime, day.live)
+  }
+
+  proof if answer.advice is some(:shortest(found) | :safe(found)) {
+    within_on_every_day(resized(places, found.length), daily, lifetime, day.live, budget)
+  }
+
+  answer
 }
 
 fn assess(places: Places, live: Live, allowed: Allowance) -> Assessment {
@@ -166,14 +218,13 @@ fn assess(places: Places, live: Live, allowed: Allowance) -> Assessment {
 
 fn advise(places: Places, live: Live, budget: Chance, allowed: Allowance) -> Advice {
   claim if succeeds and result is :shortest(found) {
-    found.length >= 1
-      and found.is_exact(resized(places, found.length), live)
-      and is_within(resized(places, found.length), live, budget)
+    found.is_recommendable(places, live, budget)
+      and found.risk is :exact(_)
       and none_within(places, found.length - 1, live, budget)
   }
 
   claim if succeeds and result is not :shortest(_) {
-    every length: Int { none_within(places, length, live, budget) }
+    result is not :safe(_) and every length: Int { none_within(places, length, live, budget) }
   }
 
   spec is_promised = is_ample(allowed) and is_advice_promised(places, live, budget)
@@ -243,4 +294,62 @@ fn odds_within(heard: Sounds, live: Live, budget: Chance, edit allowance: Allowa
   allowance.spend(work.of_odds(heard, live))
   found = odds.of(heard, live)
   if found.collision.is_at_most(budget) { found } else { none }
+}
+
+fn bound(places: Places, live: Live, allowed: Allowance) -> Assessment {
+  claim if succeeds { result.is_true_of(places, live) }
+
+  var tally = Tally(), allowance = allowed
+  for at, place in places {
+    invariant tally.places == places[..at]
+
+    allowance.spend(work.of_tallying(tally, place))
+    tally.add_place(place)
+  }
+
+  allowance.check(work.of_bounds(tally, live))
+  Assessment.by_bounds(tally, live)
+}
+
+// Finds the first length that's surely within the budget. Returns none if there's no such length,
+// but one that's open.
+fn advise_by_bounds(places: Places, live: Live, budget: Chance, allowed: Allowance) -> Advice? {
+  claim if succeeds and result is some(:shortest(found) | :safe(found)) {
+    found.is_recommendable(places, live, budget)
+  }
+
+  claim if succeeds and result is some(:shortest(found)) {
+    none_within(places, found.length - 1, live, budget)
+  }
+
+  claim if succeeds and result is some(:zero_budget | :single_sound) {
+    every length: Int { none_within(places, length, live, budget) }
+  }
+
+  if budget.is_zero() and live >= 2 { return :zero_budget }
+
+  var tally = Tally(), allowance = allowed, length = 0, is_open = false
+  loop {
+    decreases allowance.left
+    invariant length >= 0 and tally.places == resized(places, length)
+    invariant is_open or none_within(places, length, live, budget)
+
+    place = places[min(length, places.size - 1)]
+    if length >= places.size and place.size == 1 {
+      return if is_open { none } else { :single_sound }
+    }
+
+    allowance.spend(work.of_tallying(tally, place))
+    tally.add_place(place)
+    length += 1
+
+    // allow(lost-edit): the next length spends from what this leaves.
+    allowance.spend(work.of_bounds(tally, live))
+    found = Assessment.by_bounds(tally, live)
+    match found.risk.side(budget) {
+      :within => return if is_open { :safe(found) } else { :shortest(found) }
+      :open => is_open = true
+      :over => {}
+    }
+  }
 }

@@ -7,6 +7,7 @@ fn places_of(weights: [Weights]) -> Places { weights.map(place => Frozen.of(plac
 fn advised(places: [Weights], live: Live, budget: Chance) -> Text {
   match plan(places_of(places), [live], 1, budget).advice {
     some(:shortest(found)) => "{found.length}"
+    some(:safe(_)) => panic("nothing is bounded")
     some(:zero_budget) => "zero budget"
     some(:single_sound) => "single sound"
     none => "too large"
@@ -137,4 +138,116 @@ test "the advice is the first length that meets the budget on every day" (
   some(:shortest(found)) = result.advice else panic("some length meets the budget")
   expect found == assess(places, result.day.live, Allowance {})
   expect result.given == assess(given, result.day.live, Allowance {})
+}
+
+fn summary(found: Assessment, budget: Chance) -> Text {
+  how = if found.risk is :exact(_) { "exact" } else { "bounded" }
+  "{found.length} {how} {found.risk.side(budget).name}"
+}
+
+fn by_bounds(
+  places: [Weights],
+  live: Live,
+  budget: Chance,
+  allowance: Allowance = Allowance {},
+) -> Text {
+  result = plan(places_of(places), [live], 1, budget, allowance, :bounds)
+  verdict = result.given.map(given => summary(given, budget)) else "too large"
+  advice = match result.advice {
+    some(:shortest(found)) => "shortest {summary(found, budget)}"
+    some(:safe(found)) => "safe {summary(found, budget)}"
+    some(:zero_budget) => "zero budget"
+    some(:single_sound) => "single sound"
+    none => "too large"
+  }
+
+  "{verdict}, {advice}"
+}
+
+fn digits(count: Size) -> List<Weights> { List.filled(count, digit) }
+
+// For 15 codes of four digits, the chance is 1.045%, and its bounds are 1.039% and 1.05%.
+const just_within = Chance.of(1047, 100_000)
+const just_over = Chance.of(1040, 100_000)
+
+test "only what the bounds leave open is worked out exactly" {
+  expect by_bounds(digits(3), 15, Chance.of(2, 100)) == "3 bounded over, shortest 4 bounded within"
+  expect by_bounds(digits(3), 15, just_within) == "3 bounded over, shortest 4 exact within"
+  expect by_bounds(digits(4), 15, just_within) == "4 exact within, shortest 4 exact within"
+  expect by_bounds(digits(4), 15, just_over) == "4 exact over, shortest 5 exact within"
+  expect by_bounds(digits(5), 15, just_over) == "5 bounded within, shortest 5 exact within"
+}
+
+test "an open part that's too large keeps what the bounds say of it" {
+  expect by_bounds(digits(4), 15, just_within, Allowance { left: 2500 })
+    == "4 bounded open, too large"
+  expect by_bounds(digits(4), 15, just_within, Allowance { left: 3000 })
+    == "4 exact within, safe 5 bounded within"
+
+  // The mean is just over 0.5% for 16 digits, and the lower bound just under.
+  budget = Chance.of(499, 100_000)
+  expect by_bounds(digits(16), 10_000_000, budget) == "16 bounded open, safe 17 bounded within"
+  expect by_bounds(digits(17), 10_000_000, budget) == "17 bounded within, safe 17 bounded within"
+  expect by_bounds(digits(16) + [[3]], 10_000_000, budget) == "17 bounded open, too large"
+}
+
+test "bounds only say that no length will do if that's sure" {
+  expect by_bounds(digits(20), 10_000_000, Chance.zero()) == "20 bounded over, zero budget"
+  expect by_bounds(digits(15) + [[3]], 10_000_000, just_over) == "16 bounded over, single sound"
+  expect by_bounds(digits(4) + [[3]], 15, just_over) == "5 exact over, single sound"
+  expect by_bounds(digits(4) + [[3]], 15, just_within) == "5 exact within, shortest 4 exact within"
+}
+
+test "with bounds, one random character is still enough if nothing can collide or anything goes" {
+  expect by_bounds(digits(2), each(0, 1), Chance.zero())
+    == "2 exact within, shortest 1 exact within"
+  expect by_bounds(digits(2), 50, Chance.one()) == "2 bounded within, shortest 1 exact within"
+}
+
+test "a long search by bounds is refused too" {
+  lopsided: Weights = [1000, 1]
+  expect by_bounds([lopsided], 2, Chance.of(9, 10)) == "1 bounded over, shortest 53 bounded within"
+  expect by_bounds([lopsided], 2, Chance.of(9, 10), Allowance { left: 10_000 })
+    == "1 bounded over, too large"
+}
+
+fn final_advice(result: Plan) -> Text {
+  match result.advice {
+    some(:shortest(found)) => "{found.length}"
+    some(:zero_budget | :single_sound) => "no length"
+    some(:safe(_)) | none => "unknown"
+  }
+}
+
+type AnyPlace = List<Few> where 1 <= it.size <= 4
+type FewPlaces = List<AnyPlace> where 1 <= it.size <= 6
+
+test "bounds lose no answer, and refuse nothing that exact work answers, whatever the allowance" (
+  weights: FewPlaces,
+  few: u8,
+  parts: u8,
+  left: u16,
+) {
+  places = places_of(weights.map(place => place.map(weight => Int(weight))))
+  live = Int(few) % 20
+  budget = Chance.of(Int(parts), 255)
+  allowance = Allowance { left: Int(left) / each(1, 16) }
+  exact = plan(places, [live], 1, budget, allowance)
+  bounded = plan(places, [live], 1, budget, allowance, :bounds)
+  if exact.given is some(given) {
+    expect bounded.given?.risk.side(budget) == given.risk.side(budget)
+    _ = bound(places, live, allowance)
+  }
+
+  if exact.advice is not none { expect final_advice(bounded) == final_advice(exact) }
+
+  // The bounds may go on to a longer length than exact work does, but only past an open one.
+  if exact.advice is some(:shortest(found)) {
+    own = bound(
+      List.filled_by(found.length, at => places[min(at, places.size - 1)]),
+      live,
+      Allowance {},
+    )
+    if own.risk.side(budget) is :within { _ = advise_by_bounds(places, live, budget, allowance) }
+  }
 }

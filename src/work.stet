@@ -6,6 +6,7 @@
 part proofs/work
 
 import big { Integer }
+import ./bounds { Tally }
 import ./odds { Live }
 import ./sounds { Place, Sounds, Weight, copies, products, scaled, ungrouped, weights_of }
 
@@ -48,10 +49,11 @@ pub fn of_adding(heard: Sounds, place: Place) -> Integer {
   claim result.value() >= 1
   claim if is_small(heard, 91) and place.size <= 36 { result.value() <= 500_000 }
 
-  groups = heard.groups.size
-  Integer.from_int(place.size)
-    .mul_int(groups)
-    .mul_int(groups + bits_per_code(heard) / 64 + overhead)
+  of_multiplying(heard.groups.size, bits_of(heard.code_count), place)
+}
+
+fn of_multiplying(groups: Int, bits: Int, place: Place) -> Integer {
+  Integer.from_int(place.size).mul_int(groups).mul_int(groups + bits / 64 + overhead)
 }
 
 // Each live code updates a number for each group, and makes it one code longer. On average that
@@ -62,16 +64,34 @@ pub fn of_odds(heard: Sounds, live: Live) -> Integer {
     == if live > weights_of(heard.places).size { 0 } else { odds_estimate(heard, live) }
 
   if heard.are_outnumbered_by(live) { return Integer.from_int(0) }
-  bits = bits_per_code(heard)
+  of_counting(heard.groups.size, bits_of(heard.code_count), live)
+}
+
+fn of_counting(groups: Int, bits: Size, live: Live) -> Integer {
   words = bits.ceil_div(64)
   update = Integer.from_int(live).add_int(2).mul_int(bits).mul_int(words + 1).shr(8)
   prove big.power(2, 8) == 256
   prove update.value() == (live + 2) * bits * (words + 1) / 256
-  update.add_int(overhead).mul_int(heard.groups.size).mul_int(live)
+  update.add_int(overhead).mul_int(groups).mul_int(live)
 }
 
-fn bits_per_code(heard: Sounds) -> Int {
-  claim result == big.bit_size(heard.code_count.value())
+// Bounds take about as long as the exact odds of two codes with a single group. Counting them as
+// that means that they're never too large a job where exact work isn't.
+pub fn of_tallying(tally: Tally, place: Place) -> Integer {
+  claim result.value() >= 1
 
-  heard.code_count.magnitude.bit_length()
+  of_multiplying(1, bits_of(tally.code_count), place)
+}
+
+pub fn of_bounds(tally: Tally, live: Live) -> Integer {
+  claim result.value() >= 0
+
+  if live < 2 or tally.is_outnumbered_by(live) { return Integer.from_int(0) }
+  of_counting(1, bits_of(tally.code_count), 2)
+}
+
+fn bits_of(code_count: Integer) -> Int {
+  claim if code_count.value() >= 0 { result == big.bit_size(code_count.value()) }
+
+  code_count.magnitude.bit_length()
 }

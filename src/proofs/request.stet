@@ -72,6 +72,19 @@ proof fn shorter_by_places(request: Request, places: Places, longest: Int, busie
   }
 }
 
+proof fn safe_by_places(request: Request, places: Places, found: Assessment, busiest: Day) {
+  require request.template.has_places(places, request.confusables), request.is_busiest(busiest)
+  require found.is_recommendable(places, busiest.live, request.budget)
+  claim every shown: Template {
+    if shown.is_resized(request.template) and shown.random_length() == found.length {
+      request.stays_within(shown, request.budget)
+        and request.is_assessed(shown, found, busiest.live)
+    }
+  } by {
+    assessed_by_places(request, shown, resized(places, found.length), found, busiest)
+  }
+}
+
 proof fn shortest_by_places(request: Request, places: Places, found: Assessment, busiest: Day) {
   require request.template.has_places(places, request.confusables), request.is_busiest(busiest)
   require found.is_true_of(resized(places, found.length), busiest.live)
