@@ -6,6 +6,7 @@ import ./chance { Chance }
 import ./characters { Alphabet, Confusables, is_ascii_alphanumeric }
 import ./report
 import ./request { Request }
+import ./sizing
 import ./template { Template }
 import ./volumes { Lifetime, Volumes }
 
@@ -27,6 +28,7 @@ data Options {
   alphabet: Text = "0-9A-Z",  // what a * is drawn from
   volumes_file: cli.FileOrDash?,  // read the volumes from a file
   fractions: Bool,  // write the odds as exact fractions, which may be very long
+  bounds: Bool,  // give sure bounds on the odds, for volumes that are too large for exact work
 }
 
 Options is cli.Cli {
@@ -94,6 +96,7 @@ fn read_request(options: Options) -> Request {
       and Chance.parse(options.budget) == result.budget
       and result.confusables == Confusables.parse(options.confusable.join(","))
       and result.lifetime == options.lifetime
+      and (result.method is :bounds) == options.bounds
   }
 
   // Only an ASCII letter or digit, or a character that's drawn, can link two sounds.
@@ -115,7 +118,8 @@ fn read_request(options: Options) -> Request {
   budget = Chance.parse(options.budget)
     else fail bad_input("--budget has to be a chance from 0% to 100%, such as 0.1% or 1/1000")
   daily = read_volumes(options)
-  Request { template: given, confusables, daily, lifetime: options.lifetime, budget }
+  method: sizing.Method = if options.bounds { :bounds } else { :exact }
+  Request { template: given, confusables, daily, lifetime: options.lifetime, budget, method }
 }
 
 fn answer(request: Request, notation: report.Notation) -> Outcome {
@@ -123,7 +127,8 @@ fn answer(request: Request, notation: report.Notation) -> Outcome {
   claim Console.print.calls.first() is some(call)
     and call.args.t == report.text(request, request.plan(), notation).trim_end()
   claim every note in report.notes(request) { Console.print("\n{note}") called }
-  claim succeeds == (request.plan().given is not none and request.plan().advice is not none)
+  claim succeeds
+    == (request.plan().has_verdict(request.budget) and request.plan().has_final_advice())
   claim if succeeds {
     result == if request.has_no_length() { :no_length } else { :sized }
   }
@@ -132,13 +137,12 @@ fn answer(request: Request, notation: report.Notation) -> Outcome {
   Console.print(report.text(request, plan, notation).trim_end())
   for note in report.notes(request) { Console.print("\n{note}") }
 
-  (some(_), some(advice)) = (plan.given, plan.advice)
-    else fail too_large("{plan.day.live.with_noun("live code")} with this template and budget")
-  match advice {
-    :shortest(_) => :sized
-    :safe(_) => :too_large
-    :zero_budget | :single_sound => :no_length
+  if not (plan.has_verdict(request.budget) and plan.has_final_advice()) {
+    hint = if request.method is :exact { " (try --bounds)" } else { "" }
+    fail too_large("{plan.day.live.with_noun("live code")} with this template and budget{hint}")
   }
+
+  if plan.advice is some(:shortest(_)) { :sized } else { :no_length }
 }
 
 fn main() -> u8 {

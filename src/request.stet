@@ -5,7 +5,7 @@ import ./chance { Chance }
 import ./characters { Confusables }
 import ./codes
 import ./odds
-import ./sizing { Assessment, Places, Plan, none_within, resized }
+import ./sizing { Assessment, Method, Places, Plan, none_within, resized }
 import ./sounds { Place, weights_of }
 import ./template { Template }
 import ./work { have_weights }
@@ -17,6 +17,7 @@ pub data Request {
   daily: Volumes,
   lifetime: Lifetime,
   budget: Chance,
+  method: Method,
 }
 
 // Whether the chance that two of a template's live codes sound alike is never above `limit`.
@@ -85,7 +86,10 @@ pub spec fn Request.is_answered_by(self, plan: Plan) -> Bool {
     }
   }
 
-  @is_busiest(plan.day) and given_is_right and advice_is_right
+  @is_busiest(plan.day)
+    and given_is_right
+    and advice_is_right
+    and (@method is :bounds or plan.is_exact())
 }
 
 pub spec fn Request.is_busiest(self, busiest: Day) -> Bool {
@@ -111,7 +115,7 @@ pub fn Request.plan(self) -> Plan {
   claim if @template.random_length() <= 12 {
     if (@is_plain() and (live <= 150_000 or is_outnumbered))
         or (@is_ordinary() and (live <= 15_000 or is_outnumbered)) {
-      result.given is not none
+      result.has_verdict(@budget)
     }
   }
 
@@ -120,13 +124,13 @@ pub fn Request.plan(self) -> Plan {
       if other.is_resized(@template)
           and other.random_length() <= 12
           and @stays_within(other, @budget) {
-        result.advice is not none
+        result.has_final_advice()
       }
     }
   }
 
   places: Places = @template.places(@confusables)
-  plan = sizing.plan(places, @daily, @lifetime, @budget)
+  plan = sizing.plan(places, @daily, @lifetime, @budget, method: @method)
   proof {
     promised_by_places(self, places, plan.day)
     if plan.given is some(given) { assessed_by_places(self, @template, places, given, plan.day) }

@@ -73,6 +73,13 @@ pub type Method = exact | bounds
 // A part that's too large for exact work has what the bounds say of it, or else is none.
 pub data Plan { day: Day, given: Assessment?, advice: Advice? }
 
+// Whether nothing in it comes from bounds.
+pub spec fn Plan.is_exact(self) -> Bool {
+  (if @given is some(given) { given.risk is :exact(_) })
+    and (if @advice is some(:shortest(found)) { found.risk is :exact(_) })
+    and @advice is not some(:safe(_))
+}
+
 pub fn Plan.has_verdict(self, budget: Chance) -> Bool {
   @given is some(given) and given.risk.side(budget) is not :open
 }
@@ -119,11 +126,7 @@ pub fn plan(
   claim every day: Int { live_on(day, daily, lifetime) <= result.day.live }
 
   // Nothing is bounded unless that's asked for.
-  claim if method is :exact {
-    (if result.given is some(given) { given.risk is :exact(_) })
-      and (if result.advice is some(:shortest(found)) { found.risk is :exact(_) })
-      and result.advice is not some(:safe(_))
-  }
+  claim if method is :exact { result.is_exact() }
 
   // The given template's odds are right, and no day is riskier than the one that's reported.
   claim if result.given is some(given) { given.is_true_of(places, result.day.live) }
