@@ -212,10 +212,12 @@ fn assess(places: Places, live: Live, allowed: Allowance) -> Assessment {
     proof if is_promised { work_of_length(places, heard, live) }
     allowance.spend(work.of_adding(heard, place))
     heard.add_place(place)
+
+    // More places only take more work, so there's no use in adding the rest if this is too large.
+    proof if is_promised { work_of_length(places, heard, live) }
+    allowance.check(work.of_odds(heard, live))
   }
 
-  proof if is_promised { work_of_length(places, heard, live) }
-  allowance.check(work.of_odds(heard, live))
   Assessment.exact(heard, odds.of(heard, live))
 }
 

@@ -11,8 +11,9 @@ if hasattr(sys, "set_int_max_str_digits"):
     sys.set_int_max_str_digits(0)
 
 
-def run(exit_code, *arguments):
-    result = subprocess.run([os.environ["PROGRAM"], *arguments], capture_output=True, text=True)
+def run(exit_code, *arguments, timeout=None):
+    command = [os.environ["PROGRAM"], *arguments]
+    result = subprocess.run(command, capture_output=True, text=True, timeout=timeout)
     assert result.returncode == exit_code, result
     return result.stdout
 
@@ -56,6 +57,33 @@ report = run(3, "****", "1000000000000x1000000", "-l", "1000000", "-b", "1%")
 assert "with 1,000,000,000,000,000,000 live codes" in report
 assert "Collision chance: exactly 1 (certain)" in report
 assert "The shortest length is too large a job" in report
+
+
+def run_bounds(exit_code, *arguments):
+    """Bounds take about a second at most. This allows for a slow machine."""
+    return run(exit_code, *arguments, "--bounds", timeout=10)
+
+
+# Bounds for the most live codes and 100 random characters. The alphabet is about as large as an
+# argument can be, and its sounds have 200 different weights.
+most = ["1000000000000x1000000", "-l", "1000000"]
+letters = "".join(map(chr, [*range(0x4E00, 0x9FA0), *range(0xAC00, 0xD7A0)]))
+groups = [letters[math.comb(size, 2) :][:size] for size in range(2, 201)]
+squares = len(letters) + sum(len(group) ** 2 - len(group) for group in groups)
+mean = math.comb(10**18, 2) * Fraction(squares, len(letters) ** 2) ** 100
+options = ["-a", letters, "-c", ",".join(groups), "--fractions"]
+report = run_bounds(0, "*" * 100, *most, "-b", f"{mean}", *options)
+assert "Your template is within" in report and f", at most {mean}\n" in report
+assert "That's also the shortest length" in report
+
+# A hair less leaves both parts open, and they're refused as quickly.
+report = run_bounds(3, "*" * 100, *most, "-b", f"{mean - mean**3}", *options)
+assert "The bounds can't tell" in report and "Length:           101 characters" in report
+
+# Bounds answer for far longer templates too, as exact work does.
+report = run_bounds(0, "#" * 5000, "2", "-l", "1", "-b", f"1/{10**4000}", "--fractions")
+assert f"at least 1/{10**5000}, at most 1/{10**5000}\n" in report
+assert f"at least 1/{10**4000}, at most 1/{10**4000}\n" in report
 
 
 def check_endless(piece):
