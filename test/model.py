@@ -1,5 +1,6 @@
 #!/usr/bin/env python3
 """Compares the built program, $PROGRAM, with a model that lists every code and every day."""
+import decimal
 import itertools
 import math
 import os
@@ -41,6 +42,25 @@ def chances_all_differ(weights, most):
     return [Fraction(math.factorial(n) * sets[n], sum(weights) ** n) for n in range(most + 1)]
 
 
+def bounds(weights, live):
+    """Returns the least and most collision chance and the most retry chance, from the mean of the
+    count of pairs that sound alike and the mean of its square."""
+    two, three = (sum(Fraction(weight, sum(weights)) ** n for weight in weights) for n in (2, 3))
+    pairs = list(itertools.combinations(range(live), 2))
+    codes_in_both = Counter(len({*first, *second}) for first in pairs for second in pairs)
+    mean = len(pairs) * two
+    mean_square = codes_in_both[2] * two + codes_in_both[3] * three + codes_in_both[4] * two**2
+    return mean**2 / mean_square, min(mean, 1), (live - 1) * two
+
+
+def bound_text(word, bound, as_fraction):
+    if as_fraction:
+        return f"at {word} {bound}" if bound < 1 else "under 1"
+    context = decimal.Context(4, decimal.ROUND_FLOOR if word == "least" else decimal.ROUND_CEILING)
+    percent = context.divide(100 * bound.numerator, bound.denominator)
+    return f"at {word} {percent:.{3 - percent.adjusted()}f}%" if percent < 100 else "under 100%"
+
+
 def check_chance(shown, exact):
     if "/" in shown:
         assert shown == f"{exact.numerator}/{exact.denominator}"
@@ -71,7 +91,7 @@ def alphabet_notes(template, alphabet):
     return [f"\n\nNote: {lead}: {' '.join(chars)}" for lead, chars in notes if chars]
 
 
-def check_case(rng):
+def check_case(rng, use_bounds):
     alphabet = "".join(rng.sample("0159OIBD", rng.randint(3, 5)))
     alphabet += "".join(rng.sample(MARKS, rng.randint(0, 2))) + rng.choice(["", "", "-"])
     groups = rng.sample(["0O", "1I", "59", "BD", "OQ", "QB", "I7L"], rng.randint(0, 4))
@@ -84,7 +104,7 @@ def check_case(rng):
     budget = Fraction(1, rng.randint(1, 8))
     arguments = ["-l", str(lifetime), "-a", alphabet]
     arguments += ["-b", f"1/{budget.denominator}", "-c", ",".join(groups)]
-    arguments += rng.choice([[], ["--fractions"]])
+    arguments += rng.choice([[], ["--fractions"]]) + ["--bounds"] * use_bounds
     arguments += ["--", "".join(given), *map(str, volumes)]
     print(arguments)
     result = subprocess.run([os.environ["PROGRAM"], *arguments], capture_output=True, text=True)
@@ -124,6 +144,15 @@ def check_case(rng):
     def check_row(label, value_of):
         assert re.findall(f"  {label + ':':18}(.*)", report) == list(map(value_of, templates))
 
+    def has_bounds(template):
+        return use_bounds and 2 <= most <= len(weights(template))
+
+    def is_open(template):
+        if not has_bounds(template):
+            return False
+        least, highest, _ = bounds(weights(template), most)
+        return least <= budget < highest
+
     can_grow = len(weights(random_pieces(given)[-1:])) > 1
     lengths = itertools.count(1) if can_grow else range(1, len(random_pieces(given)) + 1)
     shortest = next(filter(is_within_budget, (resized(given, n) for n in lengths)), None)
@@ -141,11 +170,22 @@ def check_case(rng):
     collisions = re.findall(r"Collision chance: +(.*)", report)
     retries = re.findall(r"Retry chance: +(.*)", report)
     assert len(collisions) == len(retries) == len(templates)
-    for template, collision, retry in zip(templates, collisions, retries):
+    searched = [resized(given, n + 1) for n in range(len(random_pieces(shortest or given)))]
+    open_parts = [is_open(given), any(map(is_open, searched))]
+    for template, was_open, collision, retry in zip(templates, open_parts, collisions, retries):
         chances = all_differ(template)
-        check_chance(collision, 1 - chances[most])
-        check_chance(retry, 1 - chances[most] / chances[max(most - 1, 0)] if chances[most] else 1)
+        exact_retry = 1 - chances[most] / chances[max(most - 1, 0)] if chances[most] else 1
+        if has_bounds(template) and not was_open:
+            limits = bounds(weights(template), most)
+            assert limits[0] <= 1 - chances[most] <= limits[1] and exact_retry <= limits[2]
+            words = zip(["least", "most", "most"], limits)
+            texts = [bound_text(word, limit, "--fractions" in arguments) for word, limit in words]
+            assert (collision, retry) == (f"{texts[0]}, {texts[1]}", texts[2])
+        else:
+            check_chance(collision, 1 - chances[most])
+            check_chance(retry, exact_retry)
 
 
 for seed in range(250):
-    check_case(random.Random(seed))
+    check_case(random.Random(seed), use_bounds=False)
+    check_case(random.Random(seed), use_bounds=True)
