@@ -1,10 +1,12 @@
 // Sure bounds on the odds, which take no more work for many live codes than for two.
 //
 // They come from counting the pairs of live codes that sound alike.
+part proofs/bounds
+
 import big { Integer }
 import ./chance { Chance }
-import ./odds { Live, Odds, all_draws, clean_draws }
-import ./sounds { Place, weights_of }
+import ./odds { Live, Odds, all_draws, are_positive, clean_draws, draws_avoiding, draws_ending_in }
+import ./sounds { Place, Weight, products, scaled, weights_of }
 
 // An upper bound that would be more than 1 is 1.
 pub data Bounds { least_collision: Chance, most_collision: Chance, most_retry: Chance }
@@ -38,10 +40,19 @@ pub spec fn Risk.highest(self) -> Chance {
   }
 }
 
-// Which side of the budget the collision chance is on. It's open if bounds can't tell.
+// Whether bounds can't tell which side of the budget the collision chance is on.
+pub spec fn Risk.is_open(self, budget: Chance) -> Bool {
+  self is :bounded(bounds)
+    and bounds.most_collision.exceeds(budget)
+    and not bounds.least_collision.exceeds(budget)
+}
+
 pub type Side = within | over | open
 
 pub fn Risk.side(self, budget: Chance) -> Side {
+  claim (result is :open) == @is_open(budget)
+  claim (result is :within) == not @highest().exceeds(budget)
+
   match self {
     :exact(found) => if found.collision.is_at_most(budget) { :within } else { :over }
     :bounded(bounds) if bounds.most_collision.is_at_most(budget) => :within
@@ -79,6 +90,8 @@ pub fn Tally.new() -> Tally {
 pub fn Tally.add_place(edit self, place: Place) {
   claim @places == old @places + [place]
 
+  proof sounds.products_totals(weights_of(@places), place)
+  proof products_tallies(weights_of(@places), place)
   @code_count = @code_count.mul_int(place.sum())
   @sound_count = @sound_count.mul_int(place.size)
   @pair_count = @pair_count.mul_int(place.sum(weight => weight * weight))
@@ -97,6 +110,7 @@ pub fn of(tally: Tally, live: Live) -> Risk {
   claim result.holds(weights_of(tally.places), live)
   claim (result is :bounded(_)) == (2 <= live <= weights_of(tally.places).size)
 
+  proof odds_at_the_ends(tally.places, live)
   if live < 2 {
     return :exact(Odds { collision: Chance.zero(), retry: Chance.zero() })
   }
@@ -105,26 +119,61 @@ pub fn of(tally: Tally, live: Live) -> Risk {
     return :exact(Odds { collision: Chance.one(), retry: Chance.one() })
   }
 
-  // Two given codes sound alike in `pair_count` of the `all_pairs` ways to draw them.
-  all_pairs = tally.code_count.mul(tally.code_count)
-  with_others = tally.pair_count.mul_int(live - 1)
   :bounded(Bounds {
-    least_collision: least_collision(tally, live, all_pairs),
-    most_collision: at_most_certain(with_others.mul_int(live), all_pairs.mul_int(2)),
-    most_retry: at_most_certain(with_others, all_pairs),
+    least_collision: least_collision(tally, live),
+    most_collision: most_collision(tally, live),
+    most_retry: most_retry(tally, live),
   })
+}
+
+// The number of other codes, times the chance that two given ones sound alike.
+fn most_retry(tally: Tally, live: Live) -> Chance {
+  require live >= 2
+  spec weights = weights_of(tally.places)
+  spec clean_until_last = clean_draws(weights, live - 1) * weights.sum()
+  claim not result.is_below(clean_until_last - clean_draws(weights, live), clean_until_last)
+
+  proof retry_is_bounded(tally.places, live)
+  at_most_certain(tally.pair_count.mul_int(live - 1), tally.code_count.mul(tally.code_count))
+}
+
+// The mean of the count of pairs that sound alike.
+fn most_collision(tally: Tally, live: Live) -> Chance {
+  require live >= 2
+  spec all = all_draws(weights_of(tally.places), live)
+  claim not result.is_below(all - clean_draws(weights_of(tally.places), live), all)
+
+  proof collision_is_bounded(tally.places, live)
+  at_most_certain(
+    tally.pair_count.mul_int(live).mul_int(live - 1),
+    tally.code_count.mul(tally.code_count).mul_int(2),
+  )
 }
 
 // The square of the count's mean, divided by the mean of its square. That square counts the ways to
 // pick a pair that sounds alike, and then another: the same pair, one that shares a code with it,
 // or one that's apart. Both halves are divided by the number of first pairs, and freed of
 // fractions.
-fn least_collision(tally: Tally, live: Live, all_pairs: Integer) -> Chance {
-  both_alike = tally.pair_count.mul(tally.pair_count)
-  same = tally.pair_count.mul(all_pairs).mul_int(2)
-  sharing = tally.triple_count.mul(tally.code_count).mul_int(live - 2).mul_int(4)
+fn least_collision(tally: Tally, live: Live) -> Chance {
+  require live >= 2
+  spec all = all_draws(weights_of(tally.places), live)
+  claim not result.is_above(all - clean_draws(weights_of(tally.places), live), all)
+
+  Tally { code_count, pair_count, triple_count, .. } = tally
+  both_alike = pair_count.mul(pair_count)
+  same = pair_count.mul(code_count.mul(code_count)).mul_int(2)
+  sharing = triple_count.mul(code_count).mul_int(live - 2).mul_int(4)
   apart = both_alike.mul_int(live - 2).mul_int(live - 3)
-  Chance { cases: both_alike.mul_int(live).mul_int(live - 1), total: same.add(sharing).add(apart) }
+  cases = both_alike.mul_int(live).mul_int(live - 1)
+  total = same.add(sharing).add(apart)
+  proof {
+    prove total.value()
+      == cases.value()
+        + 2 * variance(code_count.value(), pair_count.value(), triple_count.value(), live)
+    least_is_bounded(tally.places, live, cases.value(), total.value())
+  }
+
+  Chance { cases, total }
 }
 
 fn at_most_certain(take cases: Integer, take total: Integer) -> Chance {

@@ -184,6 +184,10 @@ pub type Direction = down | up
 pub spec fn Chance.is_rounded(self, direction: Direction, text: [u8]) -> Bool {
   number = text.strip_suffix("%") else return false
   (units, whole) = read_number(number)
+  @is_nearest(direction, units, whole)
+}
+
+spec fn Chance.is_nearest(self, direction: Direction, units: Int, whole: Int) -> Bool {
   1000 <= units <= 9999 and match direction {
     :down => not @is_below(units, 100 * whole) and @is_below(units + 1, 100 * whole)
     :up => not @is_above(units, 100 * whole) and @is_above(units - 1, 100 * whole)
@@ -195,17 +199,21 @@ pub fn Chance.rounded_toward(self, direction: Direction) -> Text {
   require not @is_zero()
   claim @is_rounded(direction, result)
 
+  (units, decimals) = @digits_toward(direction)
+  "{with_point(units, decimals)}%"
+}
+
+fn Chance.digits_toward(self, direction: Direction) -> (Int, Size) {
+  require not @is_zero()
+  claim @is_nearest(direction, result.0, pow10(result.1))
+
   (scaled, decimals) = @with_four_digits()
   division = scaled.div_rem_floor(@total) else panic("the total is positive")
   below = division.quotient.to_int() else panic("it has four digits")
+  prove below * @total.value() <= scaled.value() < (below + 1) * @total.value()
+  prove 1000 <= below <= 9999
   units = if direction is :up and not division.remainder.is_zero() { below + 1 } else { below }
-  number = if units == 10_000 {
-    with_point(1000, decimals - 1)
-  } else {
-    with_point(units, decimals)
-  }
-
-  "{number}%"
+  if units == 10_000 { (1000, decimals - 1) } else { (units, decimals) }
 }
 
 fn with_point(units: Int, decimals: Size) -> Text {

@@ -128,7 +128,7 @@ fn answer(request: Request, notation: report.Notation) -> Outcome {
     and call.args.t == report.text(request, request.plan(), notation).trim_end()
   claim every note in report.notes(request) { Console.print("\n{note}") called }
   claim succeeds
-    == (request.plan().has_verdict(request.budget) and request.plan().has_final_advice())
+    == (request.plan().is_decided(request.budget) and request.plan().has_final_advice())
   claim if succeeds {
     result == if request.has_no_length() { :no_length } else { :sized }
   }

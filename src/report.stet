@@ -24,7 +24,7 @@ pub fn text(request: Request, plan: Plan, notation: Notation) -> Text {
   spec side = if request.stays_within(request.template, request.budget) { "within" } else { "over" }
   claim match plan.given {
     none => result.starts_with("{top}\nYour template's odds are too large")
-    some(given) if given.risk.side(request.budget) is :open =>
+    some(given) if given.risk.is_open(request.budget) =>
       result.starts_with("{top}\n{open_verdict}\n{details(request.template, given, notation)}")
     some(given) => result.starts_with(
       "{top}\nYour template is {side} the budget.\n{details(request.template, given, notation)}"
@@ -74,6 +74,18 @@ fn heading(plan: Plan, budget: Chance) -> Text {
 }
 
 fn verdict(plan: Plan, given: Template, budget: Chance, notation: Notation) -> Text {
+  claim if plan.given is none { result.starts_with("Your template's odds are too large") }
+  claim if plan.given is some(found) {
+    rows = details(given, found, notation)
+    if found.risk.is_open(budget) {
+      result == "{open_verdict}\n{rows}"
+    } else if found.risk.highest().exceeds(budget) {
+      result == "Your template is over the budget.\n{rows}"
+    } else {
+      result == "Your template is within the budget.\n{rows}"
+    }
+  }
+
   assessment =
     plan.given else return "Your template's odds are too large a job to work out exactly.\n"
   sentence = match assessment.risk.side(budget) {

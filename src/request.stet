@@ -1,6 +1,7 @@
 // What the user asks, and what a right answer is, in terms of the codes that a template makes.
 part proofs/request
 
+import ./bounds
 import ./chance { Chance }
 import ./characters { Confusables }
 import ./codes
@@ -31,7 +32,8 @@ pub spec fn Request.stays_within(self, shown: Template, limit: Chance) -> Bool {
 // upper bound on it, speaks for every day.
 pub spec fn Request.is_assessed(self, shown: Template, assessment: Assessment, live: Int) -> Bool {
   sound_count = codes.distinguishable(shown.codes(), @confusables)
-  risk_is_right = match assessment.risk {
+  risk = assessment.risk
+  risk_is_right = match risk {
     :exact(found) => codes.are_exact(found, shown.codes(), @confusables, live)
       and found.collision.equals(1, 1) == (live > sound_count)
       and found.collision.equals(0, 1) == (live < 2)
@@ -39,13 +41,12 @@ pub spec fn Request.is_assessed(self, shown: Template, assessment: Assessment, l
       codes.are_bounded(found, shown.codes(), @confusables, live) and 2 <= live <= sound_count
   }
 
-  side = assessment.risk.side(@budget)
   assessment.length == shown.random_length()
     and assessment.code_count.value() == shown.codes().size
     and assessment.sound_count.value() == sound_count
     and risk_is_right
-    and @stays_within(shown, assessment.risk.highest())
-    and (side is :open or (side is :within) == @stays_within(shown, @budget))
+    and @stays_within(shown, risk.highest())
+    and (risk.is_open(@budget) or risk.highest().exceeds(@budget) != @stays_within(shown, @budget))
 }
 
 // Whether `shown` is the given template at a length that meets the budget, and no shorter one does.
@@ -115,7 +116,7 @@ pub fn Request.plan(self) -> Plan {
   claim if @template.random_length() <= 12 {
     if (@is_plain() and (live <= 150_000 or is_outnumbered))
         or (@is_ordinary() and (live <= 15_000 or is_outnumbered)) {
-      result.has_verdict(@budget)
+      result.is_decided(@budget)
     }
   }
 

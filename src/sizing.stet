@@ -57,7 +57,7 @@ pub spec fn Assessment.is_exact(self, places: [Place], live: Int) -> Bool {
 pub spec fn Assessment.is_recommendable(self, places: Places, live: Int, budget: Chance) -> Bool {
   @length >= 1
     and @is_true_of(resized(places, @length), live)
-    and @risk.side(budget) is :within
+    and not @risk.highest().exceeds(budget)
     and is_within(resized(places, @length), live, budget)
 }
 
@@ -80,7 +80,14 @@ pub spec fn Plan.is_exact(self) -> Bool {
     and @advice is not some(:safe(_))
 }
 
+// Whether it says that the given template is within the budget, or that it's over.
+pub spec fn Plan.is_decided(self, budget: Chance) -> Bool {
+  @given is some(given) and not given.risk.is_open(budget)
+}
+
 pub fn Plan.has_verdict(self, budget: Chance) -> Bool {
+  claim result == @is_decided(budget)
+
   @given is some(given) and given.risk.side(budget) is not :open
 }
 
@@ -157,7 +164,7 @@ pub fn plan(
   }
 
   claim if is_ample(allowance) and are_odds_promised(places, result.day.live) {
-    result.has_verdict(budget)
+    result.is_decided(budget)
   }
 
   claim if is_ample(allowance) and is_advice_promised(places, result.day.live, budget) {
@@ -215,6 +222,7 @@ fn assess(places: Places, live: Live, allowed: Allowance) -> Assessment {
 
     // More places only take more work, so there's no use in adding the rest if this is too large.
     proof if is_promised { work_of_length(places, heard, live) }
+    proof more_places_more_sounds(places, at + 1)
     allowance.check(work.of_odds(heard, live))
   }
 
@@ -331,7 +339,13 @@ fn advise_by_bounds(places: Places, live: Live, budget: Chance, allowed: Allowan
     every length: Int { none_within(places, length, live, budget) }
   }
 
-  if budget.is_zero() and live >= 2 { return :zero_budget }
+  if budget.is_zero() and live >= 2 {
+    prove every longest: Int { none_within(places, longest, live, budget) } by {
+      zero_is_out_of_reach(places, longest, live, budget)
+    }
+
+    return :zero_budget
+  }
 
   var tally = Tally(), allowance = allowed, length = 0, is_open = false
   loop {
@@ -341,7 +355,12 @@ fn advise_by_bounds(places: Places, live: Live, budget: Chance, allowed: Allowan
 
     place = places[min(length, places.size - 1)]
     if length >= places.size and place.size == 1 {
-      return if is_open { none } else { :single_sound }
+      if is_open { return none }
+      prove every longest: Int { none_within(places, longest, live, budget) } by {
+        repeating_never_helps(places, longest, live, budget)
+      }
+
+      return :single_sound
     }
 
     allowance.spend(work.of_tallying(tally, place))
@@ -351,6 +370,7 @@ fn advise_by_bounds(places: Places, live: Live, budget: Chance, allowed: Allowan
     // allow(lost-edit): the next length spends from what this leaves.
     allowance.spend(work.of_bounds(tally, live))
     found = Assessment.by_bounds(tally, live)
+    proof bounds.side_is_sure(found.risk, tally.places, live, budget)
     match found.risk.side(budget) {
       :within => return if is_open { :safe(found) } else { :shortest(found) }
       :open => is_open = true

@@ -1,6 +1,7 @@
 // A code template, such as BK-??####, which mixes fixed characters with random ones.
 part proofs/template
 
+import ./bounds { Bounds }
 import ./chance { Chance }
 import ./characters { Alphabet, Confusables }
 import ./codes

@@ -68,6 +68,9 @@ pub fn of_odds(heard: Sounds, live: Live) -> Integer {
 }
 
 fn of_counting(groups: Int, bits: Size, live: Live) -> Integer {
+  claim result.value()
+    == ((live + 2) * bits * (bits.ceil_div(64) + 1) / 256 + overhead) * groups * live
+
   words = bits.ceil_div(64)
   update = Integer.from_int(live).add_int(2).mul_int(bits).mul_int(words + 1).shr(8)
   prove big.power(2, 8) == 256

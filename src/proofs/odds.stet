@@ -2,13 +2,13 @@
 part of odds
 
 // The clean draws that leave out one sound, whose weight is `weight`.
-spec fn draws_avoiding(weights: [Int], weight: Int, live: Int) -> Int {
+pub spec fn draws_avoiding(weights: [Int], weight: Int, live: Int) -> Int {
   if live <= 0 { return 1 }
   clean_draws(weights, live) - live * weight * draws_avoiding(weights, weight, live - 1)
 }
 
 // The clean draws of `live + 1` codes whose last code has one of the sounds in `endings`.
-spec fn draws_ending_in(endings: [Int], weights: [Int], live: Int) -> Int {
+pub spec fn draws_ending_in(endings: [Int], weights: [Int], live: Int) -> Int {
   endings.sum(weight => weight * draws_avoiding(weights, weight, live))
 }
 
@@ -47,7 +47,7 @@ proof fn ending_in_others(endings: [Int], others: [Int], last: Int, live: Int) {
 }
 
 // The heart of the recurrence: each longer clean draw ends in exactly one sound.
-proof fn longer_draws(weights: [Int], live: Int) {
+pub proof fn longer_draws(weights: [Int], live: Int) {
   require live >= 0
   claim draws_ending_in(weights, weights, live) == clean_draws(weights, live + 1)
 
@@ -147,7 +147,7 @@ pub proof fn clean_until_outnumbered(weights: [Int], live: Int) {
 }
 
 // The last code of a clean draw can't be any of the earlier ones.
-proof fn one_more_code(weights: [Int], live: Int) {
+pub proof fn one_more_code(weights: [Int], live: Int) {
   require are_positive(weights), live >= 0
   claim clean_draws(weights, live + 1) <= (weights.sum() - live) * clean_draws(weights, live)
 
@@ -173,9 +173,9 @@ proof fn growth_step(shorter: Int, same: Int, longer: Int, total: Int, last: Int
   claim longer + (live + 1) * last * same <= (total + last - live) * (same + live * last * shorter)
 }
 
-proof fn one_code_is_clean(weights: [Int]) { claim clean_draws(weights, 1) == weights.sum() }
+pub proof fn one_code_is_clean(weights: [Int]) { claim clean_draws(weights, 1) == weights.sum() }
 
-proof fn collides_from_two(weights: [Int], live: Int) {
+pub proof fn collides_from_two(weights: [Int], live: Int) {
   require are_positive(weights), weights.sum() >= 1, live >= 0
   claim if live < 2 {
     clean_draws(weights, live) == all_draws(weights, live)
@@ -188,6 +188,65 @@ proof fn collides_from_two(weights: [Int], live: Int) {
     collides_from_two(weights, live - 1)
     one_more_code(weights, live - 1)
     clean_until_outnumbered(weights, live - 1)
+  }
+}
+
+// Leaves out one sound that has this weight.
+spec fn without(weights: [Int], weight: Int) -> [Int] {
+  last = weights.last() else return []
+  others = weights[..weights.size - 1]
+  if last == weight { others } else { without(others, weight) + [last] }
+}
+
+proof fn avoiding_leaves_out(weights: [Int], weight: Int, live: Int) {
+  require are_positive(weights), weights.has(weight), live >= 0
+  decreases weights.size
+
+  spec rest = without(weights, weight)
+  claim are_positive(rest) and rest.sum() == weights.sum() - weight
+  claim draws_avoiding(weights, weight, live) == clean_draws(rest, live)
+
+  others = weights[..weights.size - 1]
+  last = weights[weights.size - 1]
+  if last == weight {
+    avoiding_the_last(others, last, live)
+  } else {
+    avoiding_leaves_out(others, weight, live)
+    if live > 0 { avoiding_leaves_out(others, weight, live - 1) }
+    avoiding_another(others, last, weight, live)
+  }
+}
+
+pub proof fn one_more_avoiding(weights: [Int], weight: Int, live: Int) {
+  require are_positive(weights), weights.has(weight), live >= 0
+
+  spec avoiding = draws_avoiding(weights, weight, live)
+  claim avoiding >= 0
+    and clean_draws(weights, live + 1) <= avoiding * (weights.sum() + live * weight)
+
+  avoiding_leaves_out(weights, weight, live)
+  avoiding_leaves_out(weights, weight, live + 1)
+  one_more_code(without(weights, weight), live)
+  clean_until_outnumbered(without(weights, weight), live)
+}
+
+pub proof fn heavier_is_avoided_less(weights: [Int], light: Int, heavy: Int, live: Int) {
+  require are_positive(weights), weights.has(light), weights.has(heavy), light <= heavy, live >= 0
+  decreases weights.size
+  claim draws_avoiding(weights, heavy, live) <= draws_avoiding(weights, light, live)
+
+  if light < heavy and live > 0 {
+    others = weights[..weights.size - 1]
+    last = weights[weights.size - 1]
+    avoiding_another(others, last, light, live)
+    avoiding_another(others, last, heavy, live)
+    if last == light or last == heavy {
+      avoiding_the_last(others, last, live)
+      one_more_avoiding(others, if last == light { heavy } else { light }, live - 1)
+    } else {
+      heavier_is_avoided_less(others, light, heavy, live)
+      heavier_is_avoided_less(others, light, heavy, live - 1)
+    }
   }
 }
 

@@ -39,11 +39,16 @@ proof fn assessed_by_places(
   claim request.is_assessed(shown, found, busiest.live)
 
   template.places_count_codes(shown, places, request.confusables)
-  if found.risk is :exact(exact) {
-    template.places_decide_the_odds(shown, places, request.confusables, busiest.live, exact)
-    odds.exact_odds_at_the_ends(exact, places, busiest.live)
+  match found.risk {
+    :exact(exact) => {
+      template.places_decide_the_odds(shown, places, request.confusables, busiest.live, exact)
+      odds.exact_odds_at_the_ends(exact, places, busiest.live)
+    }
+    :bounded(limits) =>
+      template.places_decide_the_bounds(shown, places, request.confusables, busiest.live, limits)
   }
 
+  bounds.side_is_sure(found.risk, places, busiest.live, request.budget)
   busiest_day_decides(request, shown, places, busiest, found.risk.highest())
   busiest_day_decides(request, shown, places, busiest, request.budget)
 }

@@ -33,6 +33,7 @@ proof fn no_day_is_riskier(
     is_within(places, live_on(day, daily, lifetime), found.risk.highest())
   }
 
+  bounds.side_is_sure(found.risk, places, most, found.risk.highest())
   within_on_every_day(places, daily, lifetime, most, found.risk.highest())
 }
 
@@ -58,6 +59,17 @@ proof fn repeating_never_helps(places: Places, longest: Int, live: Int, budget: 
       live,
       budget,
     )
+  }
+}
+
+proof fn more_places_more_sounds(places: [Place], length: Int) {
+  require 0 <= length <= places.size
+  claim weights_of(places[..length]).size <= weights_of(places).size
+
+  if length < places.size {
+    earlier = places[..places.size - 1]
+    more_places_more_sounds(earlier, length)
+    sounds.products_totals(weights_of(earlier), places[places.size - 1])
   }
 }
 

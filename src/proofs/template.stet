@@ -94,6 +94,26 @@ pub proof fn places_decide_the_odds(
   )
 }
 
+pub proof fn places_decide_the_bounds(
+  template: Template,
+  places: [Place],
+  confusables: Confusables,
+  live: Int,
+  found: Bounds,
+) {
+  require template.has_places(places, confusables), found.hold(weights_of(places), live)
+  claim codes.are_bounded(found, template.codes(), confusables, live)
+
+  fixed_characters_add_nothing(template.pieces, template.alphabet, places, confusables)
+  codes.weights_decide_the_bounds(
+    found,
+    places,
+    choices(template.pieces, template.alphabet),
+    confusables,
+    live,
+  )
+}
+
 proof fn wildcard_in_turn(pieces: [Piece], at: Int) {
   require 0 <= at < pieces.size
   claim wildcards(pieces[..at + 1]).is_prefix_of(wildcards(pieces))

@@ -238,3 +238,25 @@ pub proof fn weights_decide_the_odds(
     odds.clean_until_outnumbered(weights, live - 1)
   }
 }
+
+pub proof fn weights_decide_the_bounds(
+  found: Bounds,
+  places: [Place],
+  choices: [[Char]],
+  confusables: Confusables,
+  live: Int,
+) {
+  require are_weights(weights_of(places), choices, confusables),
+    found.hold(weights_of(places), live)
+  claim are_bounded(found, all_codes(choices), confusables, live)
+
+  weights = weights_of(places)
+  listed = all_codes(choices)
+  weights_count_codes(weights, choices, confusables)
+  tally_counts_collisions(all_sounds(choices, confusables), weights, listed, confusables, live)
+  tally_counts_collisions(all_sounds(choices, confusables), weights, listed, confusables, live - 1)
+  count_of_retries(draws(listed, live), confusables)
+  count_of_tries(draws(listed, live - 1), listed, confusables)
+  odds.weights_are_positive(places)
+  odds.clean_until_outnumbered(weights, live)
+}
