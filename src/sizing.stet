@@ -143,6 +143,10 @@ pub fn plan(
     }
   }
 
+  claim if result.given is some(given) and not given.risk.is_open(budget) {
+    given.risk.highest().exceeds(budget) != is_within(places, result.day.live, budget)
+  }
+
   // A recommended length meets the budget on every day, and is only called the shortest if it is.
   claim if result.advice is some(:shortest(found) | :safe(found)) {
     found.is_recommendable(places, result.day.live, budget)
@@ -163,6 +167,31 @@ pub fn plan(
     every length: Int { none_within(places, length, result.day.live, budget) }
   }
 
+  // A part that bounds settle keeps them.
+  claim if bound(places, result.day.live, allowance) returns given {
+    if method is :bounds and not given.risk.is_open(budget) { result.given == given }
+  }
+
+  claim if advise_by_bounds(places, result.day.live, budget, allowance) returns settled {
+    if method is :bounds and settled is some(:shortest(_)) { result.advice == settled }
+  }
+
+  // Whatever exact work can answer is answered, and without bounds nothing else is.
+  spec can_advise = try_to_advise(places, result.day.live, budget, allowance) is not none
+  spec can_assess = try_to_assess(places, result.day.live, allowance) is not none
+    or (result.advice is some(:shortest(found)) and found.length == places.size)
+  claim if can_advise {
+    result.has_final_advice()
+  } else {
+    method is :bounds or result.advice is none
+  }
+
+  claim if can_assess {
+    result.is_decided(budget)
+  } else {
+    method is :bounds or result.given is none
+  }
+
   claim if is_ample(allowance) and are_odds_promised(places, result.day.live) {
     result.is_decided(budget)
   }
@@ -181,9 +210,7 @@ pub fn plan(
   }
 
   if not answer.has_final_advice() {
-    answer.advice = advise(places, day.live, budget, allowance) catch work.TooLarge(_) {
-      answer.advice
-    }
+    answer.advice = try_to_advise(places, day.live, budget, allowance) else answer.advice
   }
 
   if not answer.has_verdict(budget) {
@@ -191,11 +218,12 @@ pub fn plan(
       proof resized_to_fit(places, places.size)
       answer.given = found
     } else {
-      answer.given = assess(places, day.live, allowance) catch work.TooLarge(_) { answer.given }
+      answer.given = try_to_assess(places, day.live, allowance) else answer.given
     }
   }
 
   proof if answer.given is some(given) {
+    bounds.side_is_sure(given.risk, places, day.live, budget)
     no_day_is_riskier(given, places, daily, lifetime, day.live)
   }
 
@@ -204,6 +232,52 @@ pub fn plan(
   }
 
   answer
+}
+
+// Wherever there's a verdict or a shortest length without bounds, there's the same one with them.
+pub proof fn bounds_lose_nothing(
+  places: Places,
+  daily: Volumes,
+  lifetime: Lifetime,
+  budget: Chance,
+  allowance: Allowance,
+) {
+  claim if plan(places, daily, lifetime, budget, allowance, :exact) returns exact {
+    if plan(places, daily, lifetime, budget, allowance, :bounds) returns bounded {
+      bounded.has_answers_of(exact, budget)
+    }
+  }
+
+  if plan(places, daily, lifetime, budget, allowance, :exact) returns exact {
+    if plan(places, daily, lifetime, budget, allowance, :bounds) returns bounded {
+      prove exact.day.live == bounded.day.live
+      if exact.advice is some(advice) and bounded.advice is some(other) {
+        advice_agrees(advice, other, places, exact.day.live, budget)
+      }
+    }
+  }
+}
+
+spec fn Plan.has_answers_of(self, other: Plan, budget: Chance) -> Bool {
+  has_same_verdict = if other.given is some(given) {
+    @given is some(same)
+      and not same.risk.is_open(budget)
+      and same.risk.highest().exceeds(budget) == given.risk.highest().exceeds(budget)
+  }
+
+  has_same_verdict and match other.advice {
+    some(:shortest(found)) => @advice is some(:shortest(same)) and same.length == found.length
+    some(:zero_budget | :single_sound) => @advice is some(:zero_budget | :single_sound)
+    some(:safe(_)) | none => true
+  }
+}
+
+fn try_to_assess(places: Places, live: Live, allowed: Allowance) -> Assessment? {
+  assess(places, live, allowed) catch work.TooLarge(_) { none }
+}
+
+fn try_to_advise(places: Places, live: Live, budget: Chance, allowed: Allowance) -> Advice? {
+  advise(places, live, budget, allowed) catch work.TooLarge(_) { none }
 }
 
 fn assess(places: Places, live: Live, allowed: Allowance) -> Assessment {

@@ -62,6 +62,28 @@ proof fn repeating_never_helps(places: Places, longest: Int, live: Int, budget: 
   }
 }
 
+spec fn Advice.is_right(self, places: Places, live: Int, budget: Chance) -> Bool {
+  match self {
+    :shortest(found) => found.length >= 1
+      and is_within(resized(places, found.length), live, budget)
+      and none_within(places, found.length - 1, live, budget)
+    :safe(_) => true
+    :zero_budget | :single_sound => every length: Int { none_within(places, length, live, budget) }
+  }
+}
+
+proof fn advice_agrees(advice: Advice, other: Advice, places: Places, live: Int, budget: Chance) {
+  require advice.is_right(places, live, budget), other.is_right(places, live, budget)
+  claim if advice is :shortest(found) and other is not :safe(_) {
+    other is :shortest(same) and same.length == found.length
+  }
+
+  claim if advice is :zero_budget | :single_sound { other is not :shortest(_) }
+
+  if advice is :shortest(found) { prove not none_within(places, found.length, live, budget) }
+  if other is :shortest(found) { prove not none_within(places, found.length, live, budget) }
+}
+
 proof fn more_places_more_sounds(places: [Place], length: Int) {
   require 0 <= length <= places.size
   claim weights_of(places[..length]).size <= weights_of(places).size
