@@ -289,6 +289,21 @@ pub proof fn unconfused_weights(confusables: Confusables, alphabet: Alphabet) {
   claim confusables.weights(alphabet.chars).sum() <= alphabet.chars.size
 }
 
+pub proof fn weights_fit_unicode(confusables: Confusables, alphabet: Alphabet) {
+  claim confusables.weights(alphabet.chars).sum() <= 0x110000
+
+  heard = confusables.sounds_of(alphabet.chars)
+  counts_add_up(distinct(heard), heard)
+  pigeonhole_in_range(alphabet.chars, char => Int(char), 0, 0x110000)
+}
+
+proof fn counts_add_up(listed: [Char], heard: [Char]) {
+  require every sound in listed { listed.count_of(sound) == 1 }
+  claim listed.map(sound => heard.count_of(sound)).sum() == heard.count(sound => listed.has(sound))
+
+  if listed.size > 0 { counts_add_up(listed[..listed.size - 1], heard) }
+}
+
 // A sound is named by the first character of its group.
 fn Confusables.sound_of(self, char: Char) -> Char {
   claim result == @sound(char)

@@ -130,10 +130,13 @@ pub fn Request.plan(self) -> Plan {
     }
   }
 
+  claim if @method is :bounds and @template.random_length() <= 100 { result.given is not none }
+
   places: Places = @template.places(@confusables)
   plan = sizing.plan(places, @daily, @lifetime, @budget, method: @method)
   proof {
     promised_by_places(self, places, plan.day)
+    template.places_fit_unicode(@template, places, @confusables)
     if plan.given is some(given) { assessed_by_places(self, @template, places, given, plan.day) }
     match plan.advice {
       none => {}

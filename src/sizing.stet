@@ -117,6 +117,10 @@ pub spec fn is_advice_promised(places: Places, live: Int, budget: Chance) -> Boo
   is_in_reach(places, live, 40_000) and not none_within(places, 12, live, budget)
 }
 
+pub spec fn are_bounds_promised(places: Places) -> Bool {
+  places.size <= 100 and every place in places { place.sum() <= work.max_chars }
+}
+
 pub spec fn is_ample(allowance: Allowance) -> Bool { allowance.left >= 15_000_000_000 }
 
 // The search and the given template each get the whole allowance, so that either can be answered
@@ -198,6 +202,10 @@ pub fn plan(
 
   claim if is_ample(allowance) and is_advice_promised(places, result.day.live, budget) {
     result.has_final_advice()
+  }
+
+  claim if is_ample(allowance) and method is :bounds and are_bounds_promised(places) {
+    result.given is not none
   }
 
   day = volumes.riskiest_day(daily, lifetime)
@@ -385,15 +393,20 @@ fn odds_within(heard: Sounds, live: Live, budget: Chance, edit allowance: Allowa
 
 fn bound(places: Places, live: Live, allowed: Allowance) -> Assessment {
   claim if succeeds { result.is_true_of(places, live) }
+  spec is_promised = is_ample(allowed) and are_bounds_promised(places)
+  claim if is_promised { succeeds }
 
   var tally = Tally(), allowance = allowed
   for at, place in places {
     invariant tally.places == places[..at]
+    invariant if is_promised { allowance.left >= allowed.left - 100_000_000 * at }
 
+    proof if is_promised { work.a_hundred_places_are_short(tally) }
     allowance.spend(work.of_tallying(tally, place))
     tally.add_place(place)
   }
 
+  proof if is_promised { work.a_hundred_places_are_short(tally) }
   allowance.check(work.of_bounds(tally, live))
   Assessment.by_bounds(tally, live)
 }

@@ -78,16 +78,24 @@ fn of_counting(groups: Int, bits: Size, live: Live) -> Integer {
   update.add_int(overhead).mul_int(groups).mul_int(live)
 }
 
+// No alphabet has more characters than Unicode.
+pub const max_chars = 0x110000
+
+// Whether its codes take no more bits than 100 such characters.
+pub spec fn is_short(tally: Tally) -> Bool { big.bit_size(tally.code_count.value()) <= 2100 }
+
 // Bounds take about as long as the exact odds of two codes with a single group. Counting them as
 // that means that they're never too large a job where exact work isn't.
 pub fn of_tallying(tally: Tally, place: Place) -> Integer {
   claim result.value() >= 1
+  claim if is_short(tally) and place.size <= max_chars { result.value() <= 100_000_000 }
 
   of_multiplying(1, bits_of(tally.code_count), place)
 }
 
 pub fn of_bounds(tally: Tally, live: Live) -> Integer {
   claim result.value() >= 0
+  claim if is_short(tally) { result.value() <= 2500 }
 
   if live < 2 or tally.is_outnumbered_by(live) { return Integer.from_int(0) }
   of_counting(1, bits_of(tally.code_count), 2)

@@ -184,3 +184,12 @@ pub proof fn unconfused_weights(template: Template, confusables: Confusables) {
   characters.unconfused_weights(confusables, Alphabet.capitals())
   characters.unconfused_weights(confusables, template.alphabet)
 }
+
+pub proof fn places_fit_unicode(template: Template, places: [Place], confusables: Confusables) {
+  require template.has_places(places, confusables)
+  claim every place in places { place.sum() <= work.max_chars }
+
+  characters.weights_fit_unicode(confusables, Alphabet.digits())
+  characters.weights_fit_unicode(confusables, Alphabet.capitals())
+  characters.weights_fit_unicode(confusables, template.alphabet)
+}

@@ -104,6 +104,36 @@ pub proof fn ordinary_is_small(heard: Sounds) {
   few_bits(heard.code_count.value(), 64)
 }
 
+proof fn codes_by_length(places: [Place]) {
+  require every place in places { place.sum() <= max_chars }
+  claim 0
+    <= weights_of(places).sum()
+    < big.power(2, 21 * places.size) + if places.size == 0 { 1 } else { 0 }
+
+  if places.last() is some(last) {
+    earlier = places[..places.size - 1]
+    codes_by_length(earlier)
+    sounds.products_totals(weights_of(earlier), last)
+    power_of_sum(21 * earlier.size, 21)
+    prove big.power(2, 21) == 0x200000
+  }
+}
+
+proof fn power_of_sum(a: Int, b: Int) {
+  require a >= 0, b >= 0
+  claim big.power(2, a + b) == big.power(2, a) * big.power(2, b)
+
+  if b > 0 { power_of_sum(a, b - 1) }
+}
+
+pub proof fn a_hundred_places_are_short(tally: Tally) {
+  require tally.places.size <= 100, every place in tally.places { place.sum() <= max_chars }
+  claim is_short(tally)
+
+  codes_by_length(tally.places)
+  few_bits(tally.code_count.value(), max(21 * tally.places.size, 1))
+}
+
 pub proof fn a_third_of_the_codes(heard: Sounds, live: Int) {
   require live >= 0
   claim 0 <= 3 * odds_estimate(heard, live / 3) <= odds_estimate(heard, live)
