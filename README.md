@@ -1,6 +1,6 @@
 # code-budget
 
-Sizes random order codes that people read over the phone. Give it a template, the characters that listeners confuse, daily volumes and how long a code stays live. It works out the exact chance that two live codes sound alike, and reports the riskiest day and the shortest length within your risk budget.
+Sizes random order codes that people read over the phone. Give it a template, the characters that listeners confuse, daily volumes and how long a code stays live. It works out the exact chance that two live codes sound alike, and reports the riskiest day and the shortest length within your risk budget. For volumes that are too large for exact work, `--bounds` gives sure bounds instead.
 
 Build it with `stet release -o out/code-budget`, and then:
 
@@ -42,7 +42,7 @@ Every code is taken to be drawn at random, with each character of an alphabet as
 - **Retry chance:** that the day's last code sounds like a live one and has to be drawn again, given that the others all sound different. A system that redraws each clash may retry somewhat more often.
 - **The shortest length:** your template, with its last random character repeated or with random characters dropped from the end. Other shapes aren't tried, so `??##` may grow to `??########` where `??????##` would do.
 
-All odds are worked out and compared as exact fractions, and only rounded to be printed. `--fractions` prints them in full. The limit below doesn't count that work, which can add two more minutes to the largest jobs.
+Without `--bounds`, all odds are worked out and compared as exact fractions, and only rounded to be printed. `--fractions` prints them in full. The limit below doesn't count that work, which can add two more minutes to the largest jobs.
 
 The work grows with the square of the live codes, and what would take more than a minute or two is refused. If only a part of the report is too large, the rest is still printed. The limit also depends on the template and the budget, since they decide how many lengths have to be worked out in full.
 
@@ -55,7 +55,40 @@ The work grows with the square of the live codes, and what would take more than 
 
 The last two rows are for the default alphabet, or with no confusable characters, for any alphabet of up to 36.
 
-It exits with 0 if it recommends a length, even when your own template is over the budget. It exits with 1 if no length is within the budget, 2 for a mistake in the input and 3 if the job is too large for exact work.
+It exits with 0 if it finds the shortest length, even when your own template is over the budget. It exits with 1 if no length is within the budget, 2 for a mistake in the input and 3 if any part of the job is too large for exact work.
+
+## When to use `--bounds`
+Use it if you have more live codes than that table allows, or if you need a safe length quickly more than you need its exact odds. Wherever you'd get a verdict or a shortest length without it, you get the same one with it.
+
+    $ out/code-budget 'BK-******' 500x90 -l 90 -b 1% -c 0O,1I,MN,FS,BDPTV --bounds
+    Riskiest day: day 90, with 45,000 live codes
+    Risk budget:  exactly 1% (1 in 100)
+
+    Your template is over the budget.
+      Template:         BK-******
+      Length:           9 characters, 6 random
+      Possible codes:   2,176,782,336
+      Distinguishable:  481,890,304
+      Collision chance: at least 93.50%, under 100%
+      Retry chance:     at most 0.06527%
+
+    This is the shortest length within the budget.
+      Template:         BK-*********
+      Length:           12 characters, 9 random
+      Possible codes:   101,559,956,668,416
+      Distinguishable:  10,578,455,953,408
+      Collision chance: at least 0.1765%, at most 0.1769%
+      Retry chance:     at most 0.000007860%
+
+The bounds come from counting the pairs of live codes that sound alike.
+- **The collision chance** is at most that count's mean. It's at least the square of that mean, divided by the mean of the count's square.
+- **The retry chance** is at most the number of other live codes, times the chance that two given codes sound alike.
+
+They're compared with your budget as exact fractions, and rounded outward to be printed. For any volumes that are accepted, bounds for up to 100 random characters are never refused, and take about a second at most. Far longer templates and searches may be too large.
+
+Your budget may fall between a length's bounds. Then the verdict on your template, or the search for the shortest length, is worked out exactly as usual, which can take a minute or two. If that's too large a job, it exits with 3 and prints what it's sure of:
+- "The bounds can't tell if your template is within the budget." comes with your template's bounds.
+- "This length is within the budget, but a shorter one may be too." comes with the shortest length whose upper bound meets the budget, if there is one. That length is safe to use.
 
 ## What's proved, and what's tested
 The proofs go from your template, confusable groups and budget to the text of the report. They measure it against a list of every code that the template can make, fixed characters included, and of every way to draw the live ones. Those definitions are in src/codes.stet and src/request.stet. The proofs hold for every run that doesn't crash or run out of memory.
@@ -63,25 +96,29 @@ The proofs go from your template, confusable groups and budget to the text of th
 **The odds,** wherever they aren't refused as too large:
 - Two characters are confused just when a chain of your groups links them, and two codes collide just when they're the same or differ only in such characters. Fixed characters add nothing.
 - A character that your template can't draw is never confused with another, and so links no sounds, unless it's an ASCII letter or digit.
-- The collision and retry chances are exactly those of that list of draws.
+- The collision and retry chances are exactly those of that list of draws. Where bounds are given instead, those chances lie within them, and neither is certain. Nothing is bounded without `--bounds`.
 - The collision chance is exactly one just when live codes outnumber the distinguishable ones, and zero just when there are fewer than two.
 - No day has more live codes than the riskiest day, or a higher collision chance.
 
 **The report:**
-- It says "within" if your template meets the budget on every day, and "over" if it doesn't. The budget is the number that you wrote.
-- The template that it recommends meets the budget on every day, and no shorter length does. It has all of your fixed characters, and the chances under it are its own. If you copy it back with the same `--alphabet`, it's read as the same template.
+- Unless its bounds leave that open, it says "within" if your template meets the budget on every day, and "over" if it doesn't. The budget is the number that you wrote.
+- The template that it recommends meets the budget on every day, and is called the shortest only if no shorter length does. It has all of your fixed characters, and the chances under it are its own. If you copy it back with the same `--alphabet`, it's read as the same template.
 - If it says that no length is within the budget, none is.
 - If your template can draw a character that your alphabet lacks, or any punctuation, a note lists it, even if no length will do or a part of the report is too large.
 - A chance is shown as impossible or certain only if it is, and no percentage is rounded to 0 or 100. A percentage is "exactly" right, "about" right to at least four digits, or truly "over 99.99%".
+- A bound is always written as "at least", "at most" or "under", and its percentage is rounded outward to four significant digits.
+- Wherever there's a verdict or a shortest length without `--bounds`, there's the same one with it.
 
 **The limit:**
 - At most 100 MB of volumes is read. Working out the odds and writing the report always come to an end.
 - What the last two rows of the table above promise is never refused, though the other part of the report may be. With those templates, nor are the odds once live codes outnumber the distinguishable ones, for any volumes that are accepted (up to a trillion a day, for a million days). For the right-hand column, the proof supposes that each sound has one, two or five characters. That those groups give that is only tested.
+- With `--bounds`, a template of up to 100 random characters always gets its bounds or its exact odds, for any volumes that are accepted.
 
 **Checked on every call:** that each chance lies between 0 and 1, and that what `--fractions` cancels really divides both halves. Given that check, the fraction is proved to equal the chance. That it's in lowest terms is only tested.
 
 **Only tested:**
-- Reading the options and the volumes, splitting `--confusable` at commas and spaces, which characters `#`, `?` and `--alphabet` stand for, which are punctuation, and which input is a mistake.
+- Reading the options and the volumes, splitting `--confusable` at commas and spaces, which characters `#`, `?` and `--alphabet` stand for, which are punctuation or ASCII letters and digits, and which input is a mistake.
+- That the bounds are those of the formulas above, and no looser. That the search by bounds is never refused within 100 random characters, that it stops at the first length that's surely within, and that it only turns to exact work after an open length. How long bounds take is only checked by test/large.py.
 - Where the fixed characters stand among the random ones in a recommended template.
 - Printing the riskiest day, the budget, the lengths, the counts of codes, "1 in N" and the numbers of the exit codes.
 - The other notes, the order of the notes and of what they list, and that they list nothing more.

@@ -1,4 +1,5 @@
-// Assesses a template on its riskiest day, and finds the shortest length within a budget.
+// Assesses a template on its riskiest day, and finds the shortest length within a budget, by exact
+// work or by bounds.
 part proofs/sizing
 
 import big { Integer }
