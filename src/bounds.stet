@@ -167,6 +167,7 @@ fn least_collision(tally: Tally, live: Live) -> Chance {
   cases = both_alike.mul_int(live).mul_int(live - 1)
   total = same.add(sharing).add(apart)
   proof {
+    // The mean of a square is the square of the mean, plus the variance.
     prove total.value()
       == cases.value()
         + 2 * variance(code_count.value(), pair_count.value(), triple_count.value(), live)

@@ -168,7 +168,6 @@ fn Chance.with_four_digits(self) -> (Integer, Size) {
   while scaled.compare(smallest) < 0 {
     decreases max(smallest.value() - scaled.value(), 0)
     invariant decimals >= 0 and scaled.value() == 100 * pow10(decimals) * @cases.value()
-    invariant scaled.value() < 10_000 * @total.value()
 
     scaled = scaled.mul_int(10)
     decimals += 1
@@ -210,8 +209,6 @@ fn Chance.digits_toward(self, direction: Direction) -> (Int, Size) {
   (scaled, decimals) = @with_four_digits()
   division = scaled.div_rem_floor(@total) else panic("the total is positive")
   below = division.quotient.to_int() else panic("it has four digits")
-  prove below * @total.value() <= scaled.value() < (below + 1) * @total.value()
-  prove 1000 <= below <= 9999
   units = if direction is :up and not division.remainder.is_zero() { below + 1 } else { below }
   if units == 10_000 { (1000, decimals - 1) } else { (units, decimals) }
 }

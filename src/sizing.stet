@@ -259,7 +259,6 @@ pub proof fn bounds_lose_nothing(
 
   if plan(places, daily, lifetime, budget, allowance, :exact) returns exact {
     if plan(places, daily, lifetime, budget, allowance, :bounds) returns bounded {
-      prove exact.day.live == bounded.day.live
       if exact.advice is some(advice) and bounded.advice is some(other) {
         advice_agrees(advice, other, places, exact.day.live, budget)
       }

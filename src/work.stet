@@ -73,7 +73,6 @@ fn of_counting(groups: Int, bits: Size, live: Live) -> Integer {
 
   words = bits.ceil_div(64)
   update = Integer.from_int(live).add_int(2).mul_int(bits).mul_int(words + 1).shr(8)
-  prove big.power(2, 8) == 256
   prove update.value() == (live + 2) * bits * (words + 1) / 256
   update.add_int(overhead).mul_int(groups).mul_int(live)
 }

@@ -64,9 +64,6 @@ proof fn opposite_orders(weight: Int, other: Int, avoiding: Int, other_avoiding:
     or (other <= weight and avoiding <= other_avoiding)
   claim weight * weight * avoiding + other * other_avoiding * weight
     <= other * (weight * avoiding) + other_avoiding * (weight * weight)
-
-  prove (weight - other) * (avoiding - other_avoiding) <= 0
-  prove weight * ((weight - other) * (avoiding - other_avoiding)) <= 0
 }
 
 proof fn against_one_sound(endings: [Int], weights: [Int], other: Int, live: Int) {
@@ -109,8 +106,6 @@ proof fn light_step(twice: Int, once: Int, codes: Int, pairs: Int, last: Int, av
   require twice + last * avoiding * codes <= last * once + avoiding * pairs
   claim (twice + last * last * avoiding) * (codes + last)
     <= (once + last * avoiding) * (pairs + last * last)
-
-  scale(twice + last * avoiding * codes, last * once + avoiding * pairs, last)
 }
 
 proof fn scale(low: Int, high: Int, factor: Int) {
@@ -135,11 +130,6 @@ proof fn most_clashes(weights: [Int], live: Int) {
     count_clashes(weights, live)
     clean_draws_are_light(weights, weights, live - 1)
     odds.longer_draws(weights, live - 1)
-    scale(
-      twice_ending_in(weights, weights, live - 1) * weights.sum(),
-      clean_draws(weights, live) * alike_pairs(weights),
-      live,
-    )
   }
 }
 
@@ -155,7 +145,6 @@ proof fn most_collisions(weights: [Int], live: Int) {
     most_collisions(weights, live - 1)
     most_clashes(weights, live - 1)
     odds.collides_from_two(weights, live - 1)
-    tallies_in_order(weights)
     upper_step(
       all_draws(weights, live - 1),
       clean_draws(weights, live - 1),
@@ -172,9 +161,6 @@ proof fn upper_step(all: Int, clean: Int, longer: Int, codes: Int, pairs: Int, l
   require 2 * (all - clean) * codes * codes <= live * (live - 1) * pairs * all
   require (clean * codes - longer) * codes <= live * pairs * clean
   claim 2 * (codes * all - longer) * codes * codes <= (live + 1) * live * pairs * (codes * all)
-
-  scale(clean, all, live * pairs)
-  scale(2 * (codes * all - longer) * codes, (live + 1) * live * pairs * all, codes)
 }
 
 proof fn squares_are_positive(weights: [Int], x: Int, y: Int) {
@@ -195,9 +181,6 @@ proof fn tallies_in_order(weights: [Int]) {
   if weights.last() is some(last) {
     rest = weights[..weights.size - 1]
     tallies_in_order(rest)
-    scale(1, last, last)
-    scale(1, last, last * last)
-    scale(0, rest.sum(), last)
   }
 }
 
@@ -207,13 +190,7 @@ proof fn tangent(avoiding: Int, reach: Int, clean: Int, x: Int, y: Int) {
   spec line = 2 * x * y - y * y * reach
   claim clean * line <= avoiding * x * x
 
-  if line <= 0 {
-    scale(line, 0, clean)
-    scale(0, x * x, avoiding)
-  } else {
-    scale(clean, avoiding * reach, line)
-    scale(0, (x - y * reach) * (x - y * reach), avoiding)
-  }
+  if line > 0 { scale(0, (x - y * reach) * (x - y * reach), avoiding) }
 }
 
 // The Cauchy-Schwarz inequality, in a form that can be added up one sound at a time.
@@ -250,9 +227,7 @@ proof fn least_clashes(weights: [Int], live: Int) {
   tallies_in_order(weights)
   tangents_add_up(weights, weights, live - 1, reach, pairs)
   cancel(clean_draws(weights, live) * pairs * pairs, twice * reach, reach)
-  scale(clean_draws(weights, live) * pairs * pairs, twice * reach, live)
   count_clashes(weights, live)
-  odds.one_more_code(weights, live)
   odds.clean_until_outnumbered(weights, live)
 }
 
@@ -260,17 +235,6 @@ proof fn least_clashes(weights: [Int], live: Int) {
 // without its factor of 2.
 spec fn variance(codes: Int, pairs: Int, triples: Int, live: Int) -> Int {
   pairs * (codes * codes - pairs) + 2 * (live - 2) * (codes * triples - pairs * pairs)
-}
-
-proof fn variance_is_enough(codes: Int, pairs: Int, triples: Int, drawn: Int, live: Int) {
-  require 1 <= drawn < live, 0 <= pairs <= codes * codes, pairs * pairs <= codes * triples
-  claim 0 <= variance(codes, pairs, triples, live)
-  claim codes * (codes * pairs + (drawn - 1) * triples) - drawn * pairs * pairs
-    <= variance(codes, pairs, triples, live)
-
-  scale(0, codes * codes - pairs, pairs)
-  scale(0, 2 * (live - 2), codes * triples - pairs * pairs)
-  scale(drawn - 1, 2 * (live - 2), codes * triples - pairs * pairs)
 }
 
 // The lower bound on the collision chance, when `drawn` reaches `live`.
@@ -289,10 +253,8 @@ proof fn least_collisions(weights: [Int], drawn: Int, live: Int) {
   } else {
     least_collisions(weights, drawn - 1, live)
     least_clashes(weights, drawn - 1)
-    tallies_in_order(weights)
     squares_are_positive(weights, pairs, codes)
     cancel(pairs * pairs, codes * alike_triples(weights), codes)
-    variance_is_enough(codes, pairs, alike_triples(weights), drawn - 1, live)
     lower_step(
       all_draws(weights, drawn - 1),
       clean_draws(weights, drawn - 1),
@@ -325,11 +287,10 @@ proof fn lower_step(
   claim (live + 1) * live * both * longer <= 2 * (codes * all - longer) * spread
 
   scale(live * clean * both, clashing * reach, codes)
-  scale(codes * reach - live * both, spread, clashing)
+
+  // The new code's clashes make up for the `live` pairs that it adds.
   prove live * both * longer <= clashing * spread
   scale(live * (live - 1) * both * clean, 2 * (all - clean) * spread, codes)
-  scale(0, live * (live - 1), both)
-  scale(0, clashing, live * (live - 1) * both)
 }
 
 proof fn odds_at_the_ends(places: [Place], live: Int) {
@@ -357,13 +318,7 @@ proof fn retry_is_bounded(places: [Place], live: Int) {
     <= alike_pairs(weights) * (live - 1) * tries
 
   odds.weights_are_positive(places)
-  odds_at_the_ends(places, live)
   most_clashes(weights, live - 1)
-  scale(
-    clashes(weights, live - 1) * weights.sum(),
-    (live - 1) * alike_pairs(weights) * clean_draws(weights, live - 1),
-    weights.sum(),
-  )
 }
 
 proof fn collision_is_bounded(places: [Place], live: Int) {
@@ -376,7 +331,6 @@ proof fn collision_is_bounded(places: [Place], live: Int) {
     <= alike_pairs(weights) * live * (live - 1) * all
 
   odds.weights_are_positive(places)
-  odds_at_the_ends(places, live)
   most_collisions(weights, live)
 }
 
@@ -392,7 +346,6 @@ proof fn least_is_bounded(places: [Place], live: Int, cases: Int, total: Int) {
 
   odds.weights_are_positive(places)
   least_collisions(weights, live, live)
-  prove cases * clean_draws(weights, live) <= 2 * (all - clean_draws(weights, live)) * spread
 }
 
 // Bounds settle a budget only as the exact chance would.

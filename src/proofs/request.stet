@@ -49,7 +49,6 @@ proof fn assessed_by_places(
   }
 
   bounds.side_is_sure(found.risk, places, busiest.live, request.budget)
-  busiest_day_decides(request, shown, places, busiest, found.risk.highest())
   busiest_day_decides(request, shown, places, busiest, request.budget)
 }
 

@@ -33,7 +33,6 @@ proof fn no_day_is_riskier(
     is_within(places, live_on(day, daily, lifetime), found.risk.highest())
   }
 
-  bounds.side_is_sure(found.risk, places, most, found.risk.highest())
   within_on_every_day(places, daily, lifetime, most, found.risk.highest())
 }
 
@@ -91,7 +90,6 @@ proof fn more_places_more_sounds(places: [Place], length: Int) {
   if length < places.size {
     earlier = places[..places.size - 1]
     more_places_more_sounds(earlier, length)
-    sounds.products_totals(weights_of(earlier), places[places.size - 1])
   }
 }
 

@@ -115,7 +115,6 @@ proof fn codes_by_length(places: [Place]) {
     codes_by_length(earlier)
     sounds.products_totals(weights_of(earlier), last)
     power_of_sum(21 * earlier.size, 21)
-    prove big.power(2, 21) == 0x200000
   }
 }
 
