@@ -1,7 +1,7 @@
 # Notes
 
 ## Open questions about the spec
-- **With `--bounds` and a budget of 100%, is a template within it if live codes outnumber the distinguishable ones?** By the ticket's words it's both surely within and surely over. Here it's within, as it is without `--bounds`, since the two have to agree.
+- **With `--decimals`, may a chance be rounded to 0% or 100%?** The ticket asks for the nearest bare percentage, and writes an impossible chance as `0.00%` and a certain one as `100.00%`. Rounding any other chance to those would break rule 4, which the ticket doesn't name. So just those chances are written as `under 0.01%` or `over 99.99%`, with N places. That goes for the retry chance too, since a retry is a collision of the day's last code. If the register needs a bare number there, rule 4 has to allow it.
 
 ## Rules that must always hold
 1. Without `--bounds`, the chance that I'm told is the exact one, and not an estimate. With it, the exact chance always lies within the bounds that I'm shown, and a bound is never passed off as the exact chance.
@@ -14,11 +14,12 @@
 8. If my template can draw a character that my alphabet leaves out, the report tells me.
 9. Punctuation in my alphabet is never counted without my being told, and only an ASCII letter, an ASCII digit or a character that my template can draw ever links two sounds.
 10. Wherever I get a verdict or a shortest length without `--bounds`, I get the same one with it.
+11. `--decimals` changes only how the two chances are written. The verdict, the recommended length and the exit code of a report are the same as without it.
 
 ## Other rules
 - The riskiest day is the first one with the most live codes, even if a collision is already certain on an earlier day.
 - No codes are live before day 1, and none are issued after the last volume. The report has a note if the volumes cover less than a lifetime.
-- The budget is for each day, and not for the whole period. A chance that equals it is within it.
+- The budget is for each day, and not for the whole period. A chance that equals it is within it, so every template is within a budget of 100%, with or without `--bounds`.
 - Only `--confusable` can be given more than once. Any other option that's repeated is refused.
 - A budget without a `%` or a `/` is refused, since 0.5 could be a half or half a percent.
 - A template grows by repeating its last random character, and shrinks by dropping random characters from the end. Other shapes aren't tried, even shorter ones.
@@ -29,8 +30,9 @@
 - A confusable group of one character is refused. So is an alphabet that repeats a character, has a space, a comma or a square bracket, or has a range that isn't within 0-9, A-Z or a-z. Control characters are refused everywhere.
 - In an alphabet or a confusable group, each character has to be one visible Unicode code point. A zero-width space, an accent that's written apart from its letter and a flag are refused. A template's fixed text may have them, and its length counts each code point.
 - The retry chance is that of the day's last code, given that the others all sound different. With no live codes it's 0, and when they outnumber the distinguishable ones it's 1.
-- An exact percentage is rounded to four significant digits, or five if it rounds up to a power of ten, and says "exactly" only if nothing was rounded. A chance of up to 10% is also given as "1 in N", with N rounded.
-- A bound's percentage has four significant digits, with trailing zeros and no "1 in N". Lower bounds round down, and upper ones up. One that would be "at most" 100% or more is "under 100%", and with `--fractions` one of 1 or more is "under 1". Bounds are compared with the budget before they're rounded.
+- Without `--decimals`, an exact percentage is rounded to four significant digits, or five if it rounds up to a power of ten, and says "exactly" only if nothing was rounded. A chance of up to 10% is also given as "1 in N", with N rounded.
+- With `--decimals N`, an exact chance is a bare percentage with N places, rounded once to the nearest, with halves going up. One that would round to 0% or 100% without being so is "under" the next percentage up, or "over" the next one down. N is from 0 to 12, and is refused together with `--fractions`.
+- A bound's percentage has four significant digits, or N places with `--decimals N`. It has trailing zeros and no "1 in N". Lower bounds round down, even to "at least 0.00%", and upper ones up. One that would then be "at most" 100% or more is "under 100%", or with two places "under 100.00%", and with `--fractions` one of 1 or more is "under 1". Bounds are compared with the budget before they're rounded.
 - With `--bounds`, both chances are written as exact if there are fewer than two live codes, or more than the distinguishable ones.
 - With `--bounds`, the verdict and the search are each worked out exactly only if the bounds leave that part open, and under the same limit as without it. If an open search is too large, the length that's shown is the shortest whose upper bound is within the budget, even if the template is shorter and was found to be within it by exact work.
 - A refusal for too much work suggests `--bounds`, unless it was given. A refusal of the volumes themselves doesn't, since it wouldn't help.
