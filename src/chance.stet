@@ -213,6 +213,62 @@ fn Chance.digits_toward(self, direction: Direction) -> (Int, Size) {
   if units == 10_000 { (1000, decimals - 1) } else { (units, decimals) }
 }
 
+pub type Decimals = Int where 0 <= it <= 12, "has to be a whole number from 0 to 12"
+
+// Returns 100%, in units of its last decimal place.
+fn certain_units(decimals: Decimals) -> Int {
+  claim result == 100 * pow10(decimals)
+
+  100 * 10.pow(decimals)
+}
+
+// Reads a bare percentage that has `decimals` places, in units of the last one.
+pub spec fn read_fixed(text: [u8], decimals: Int) -> Int? {
+  number = try text.strip_suffix("%")
+  (units, whole) = read_number(number)
+  is_bare = every byte in number { byte.is_digit() or byte == '.' }
+  if is_bare and whole == pow10(decimals) { units } else { none }
+}
+
+// Whether the text is the nearest percentage with `decimals` places, where halves go up. If that's
+// 0% or 100% and the chance isn't, the text has to be "under" or "over" the one beside it.
+pub spec fn Chance.is_fixed(self, decimals: Int, text: [u8]) -> Bool {
+  certain = 100 * pow10(decimals)
+  if @is_above(0, 1) and @is_below(1, 2 * certain) {
+    return text.strip_prefix("under ") is some(rest) and read_fixed(rest, decimals) == 1
+  }
+
+  if @is_below(1, 1) and not @is_below(2 * certain - 1, 2 * certain) {
+    return text.strip_prefix("over ") is some(rest) and read_fixed(rest, decimals) == certain - 1
+  }
+
+  units = read_fixed(text, decimals) else return false
+  not @is_below(2 * units - 1, 2 * certain) and @is_below(2 * units + 1, 2 * certain)
+}
+
+// Returns a percentage such as "0.29%". Nothing is rounded to 0 or to 100%, which would read as
+// impossible or certain, so those are "under 0.01%" and "over 99.99%".
+pub fn Chance.fixed(self, decimals: Decimals) -> Text {
+  claim @is_fixed(decimals, result)
+
+  // Only an impossible chance reads as 0%, and only a certain one as 100%.
+  claim (read_fixed(result, decimals) == 0) == @equals(0, 1)
+  claim (read_fixed(result, decimals) == 100 * pow10(decimals)) == @equals(1, 1)
+
+  certain = certain_units(decimals)
+  units = round(@cases.mul_int(certain), @total).to_int() else panic("it has at most 15 digits")
+  if units == 0 and not @is_zero() { return "under " + fixed_text(1, decimals) }
+  if units == certain and not @is_one() { return "over " + fixed_text(certain - 1, decimals) }
+  fixed_text(units, decimals)
+}
+
+fn fixed_text(units: Int, decimals: Decimals) -> Text {
+  require units >= 0
+  claim read_fixed(result, decimals) == units
+
+  "{with_point(units, decimals)}%"
+}
+
 fn with_point(units: Int, decimals: Size) -> Text {
   require units >= 0
   claim read_number(result) == (units, pow10(decimals))

@@ -77,3 +77,33 @@ test "a bound that rounds up to a power of ten still has four digits" {
   expect both_ways(99_991, 1_000_000) == "9.999% 10.00%"
   expect both_ways(99_991, 100_000) == "99.99% 100.0%"
 }
+
+test "a fixed percentage has all of its places, and no point if there are none" {
+  expect Chance.of(2, 3).fixed(0) == "67%"
+  expect Chance.of(2, 3).fixed(12) == "66.666666666667%"
+  expect Chance.of(1, 25).fixed(2) == "4.00%"
+  expect Chance.of(1, 125_000).fixed(4) == "0.0008%"
+  expect Chance.of(0, 7).fixed(0) == "0%"
+  expect Chance.of(0, 7).fixed(2) == "0.00%"
+  expect Chance.of(7, 7).fixed(0) == "100%"
+  expect Chance.of(7, 7).fixed(12) == "100.000000000000%"
+}
+
+test "a fixed percentage is rounded once, with halves going up" {
+  expect Chance.of(1, 8).fixed(0) == "13%"
+  expect Chance.of(1_249_999, 10_000_000).fixed(0) == "12%"
+  expect Chance.of(9995, 100_000).fixed(1) == "10.0%"
+}
+
+test "only a chance of 0 or 1 has a fixed percentage of 0 or 100" {
+  expect Chance.of(1, 20_000).fixed(2) == "0.01%"
+  expect Chance.of(1, 20_001).fixed(2) == "under 0.01%"
+  expect Chance.of(1, 19_999).opposite().fixed(2) == "99.99%"
+  expect Chance.of(1, 20_000).opposite().fixed(2) == "over 99.99%"
+
+  tiny = Chance.of(1, Int.max_value())
+  expect tiny.fixed(0) == "under 1%"
+  expect tiny.fixed(12) == "under 0.000000000001%"
+  expect tiny.opposite().fixed(0) == "over 99%"
+  expect tiny.opposite().fixed(12) == "over 99.999999999999%"
+}
