@@ -183,11 +183,11 @@ pub type Direction = down | up
 pub spec fn Chance.is_rounded(self, direction: Direction, text: [u8]) -> Bool {
   number = text.strip_suffix("%") else return false
   (units, whole) = read_number(number)
-  @is_nearest(direction, units, whole)
+  1000 <= units <= 9999 and @is_nearest(direction, units, whole)
 }
 
 spec fn Chance.is_nearest(self, direction: Direction, units: Int, whole: Int) -> Bool {
-  1000 <= units <= 9999 and match direction {
+  match direction {
     :down => not @is_below(units, 100 * whole) and @is_below(units + 1, 100 * whole)
     :up => not @is_above(units, 100 * whole) and @is_above(units - 1, 100 * whole)
   }
@@ -204,13 +204,17 @@ pub fn Chance.rounded_toward(self, direction: Direction) -> Text {
 
 fn Chance.digits_toward(self, direction: Direction) -> (Int, Size) {
   require not @is_zero()
-  claim @is_nearest(direction, result.0, pow10(result.1))
+  claim 1000 <= result.0 <= 9999 and @is_nearest(direction, result.0, pow10(result.1))
 
   (scaled, decimals) = @with_four_digits()
-  division = scaled.div_rem_floor(@total) else panic("the total is positive")
-  below = division.quotient.to_int() else panic("it has four digits")
-  units = if direction is :up and not division.remainder.is_zero() { below + 1 } else { below }
+  units = divide_toward(direction, scaled, @total)
   if units == 10_000 { (1000, decimals - 1) } else { (units, decimals) }
+}
+
+fn divide_toward(direction: Direction, scaled: Integer, total: Integer) -> Int {
+  division = scaled.div_rem_floor(total) else panic("the total is positive")
+  below = division.quotient.to_int() else panic("it has at most 15 digits")
+  if direction is :up and not division.remainder.is_zero() { below + 1 } else { below }
 }
 
 pub type Decimals = Int where 0 <= it <= 12, "has to be a whole number from 0 to 12"
@@ -260,6 +264,26 @@ pub fn Chance.fixed(self, decimals: Decimals) -> Text {
   if units == 0 and not @is_zero() { return "under " + fixed_text(1, decimals) }
   if units == certain and not @is_one() { return "over " + fixed_text(certain - 1, decimals) }
   fixed_text(units, decimals)
+}
+
+// Whether the text is a percentage with `decimals` places, which is this chance or the nearest one
+// in that direction.
+pub spec fn Chance.is_fixed_toward(self, direction: Direction, decimals: Int, text: [u8]) -> Bool {
+  units = read_fixed(text, decimals) else return false
+  @is_nearest(direction, units, pow10(decimals))
+}
+
+// Returns a percentage such as "0.18%", which is still a bound if this chance is one.
+pub fn Chance.fixed_toward(self, direction: Direction, decimals: Decimals) -> Text {
+  claim @is_fixed_toward(direction, decimals, result)
+
+  fixed_text(divide_toward(direction, @cases.mul_int(certain_units(decimals)), @total), decimals)
+}
+
+// Returns the last percentage below 100% that has `decimals` places, such as 99.99%.
+pub fn Chance.nearly_one(decimals: Decimals) -> Chance {
+  certain = certain_units(decimals)
+  Chance.of(certain - 1, certain)
 }
 
 fn fixed_text(units: Int, decimals: Decimals) -> Text {
