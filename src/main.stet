@@ -2,7 +2,7 @@
 import cli
 import io
 import system
-import ./chance { Chance }
+import ./chance { Chance, Decimals }
 import ./characters { Alphabet, Confusables, is_ascii_alphanumeric }
 import ./report
 import ./request { Request }
@@ -28,8 +28,9 @@ data Options {
   alphabet: Text = "0-9A-Z",  // what a * is drawn from
   volumes_file: cli.FileOrDash?,  // read the volumes from a file
   fractions: Bool,  // write the odds as exact fractions, which may be very long
+  decimals: Decimals?,  // write the odds as percentages with N decimal places, from 0 to 12
   bounds: Bool,  // give sure bounds on the odds, for volumes that are too large for exact work
-}
+} where decimals is none or not fractions, "give --decimals or --fractions, but not both"
 
 Options is cli.Cli {
   template as "TEMPLATE",
@@ -38,7 +39,8 @@ Options is cli.Cli {
   budget as "-b --budget CHANCE",
   confusable as "-c --confusable GROUPS",
   alphabet as "-a --alphabet CHARS",
-  volumes_file as "-f --volumes-file FILE"
+  volumes_file as "-f --volumes-file FILE",
+  decimals as "--decimals N"
 }
 
 table Outcome | exit_code: u8 {
@@ -122,6 +124,17 @@ fn read_request(options: Options) -> Request {
   Request { template: given, confusables, daily, lifetime: options.lifetime, budget, method }
 }
 
+fn read_notation(options: Options) -> report.Notation {
+  claim (result is :fraction) == options.fractions
+  claim match result {
+    :fixed(decimals) => options.decimals == decimals
+    else => options.decimals is none
+  }
+
+  if options.decimals is some(decimals) { return :fixed(decimals) }
+  if options.fractions { :fraction } else { :percentage }
+}
+
 fn answer(request: Request, notation: report.Notation) -> Outcome {
   // The report is printed first, even if a part of it is refused, and no note is left out.
   claim Console.print.calls.first() is some(call)
@@ -149,13 +162,12 @@ fn main() -> u8 {
   // What's answered is the request that the command line makes, in the notation that it asks for.
   claim before answer(request, written_as) {
     any cli.read<Options>(_, _, _, _, _) returned given {
-      read_request(given) returned request and (written_as is :fraction) == given.fractions
+      read_request(given) returned request and written_as == read_notation(given)
     }
   }
 
   options = cli.read<Options>("code-budget", reject_repeats: true) catch e { return cli.report(e) }
-  notation: report.Notation = if options.fractions { :fraction } else { :percentage }
-  outcome = answer(read_request(options), notation) catch refusal {
+  outcome = answer(read_request(options), read_notation(options)) catch refusal {
     return io.report(
       refusal.outcome.exit_code,
       "code-budget: {system.unquoted_line(refusal.message)}",
