@@ -24,7 +24,12 @@ def collision_chances(report):
 
 # With no confusable characters, this is the birthday problem.
 report = run(0, "BK-********", "500x30", "-l", "30", "-b", "0.1%", "--fractions")
-assert collision_chances(report) == [1 - Fraction(math.perm(36**8, 15000), 36 ** (8 * 15000))]
+chance = 1 - Fraction(math.perm(36**8, 15000), 36 ** (8 * 15000))
+assert collision_chances(report) == [chance]
+
+# The same chance, to the most decimal places.
+report = run(0, "BK-********", "500x30", "-l", "30", "-b", "0.1%", "--decimals", "12")
+assert f"Collision chance: 0.{math.floor(chance * 10**14 + Fraction(1, 2)):012}%\n" in report
 
 # With 0 and O confused in one place, a sound has one code or two.
 report = run(0, "*######", "1000", "-l", "1", "-b", "2%", "-c", "0O", "--fractions")
@@ -84,6 +89,8 @@ assert "The bounds can't tell" in report and "Length:           101 characters" 
 report = run_bounds(0, "#" * 5000, "2", "-l", "1", "-b", f"1/{10**4000}", "--fractions")
 assert f"at least 1/{10**5000}, at most 1/{10**5000}\n" in report
 assert f"at least 1/{10**4000}, at most 1/{10**4000}\n" in report
+report = run_bounds(0, "#" * 5000, "2", "-l", "1", "-b", f"1/{10**4000}", "--decimals", "12")
+assert report.count("at least 0.000000000000%, at most 0.000000000001%\n") == 2
 
 
 def check_endless(piece):

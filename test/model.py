@@ -53,16 +53,37 @@ def bounds(weights, live):
     return mean**2 / mean_square, min(mean, 1), (live - 1) * two
 
 
-def bound_text(word, bound, as_fraction):
+def to_places(chance, places, rounding):
+    """Returns a percentage. It's first cut in a way that can't change how it's rounded after."""
+    context = decimal.Context(50, decimal.ROUND_05UP)
+    percent = context.divide(100 * chance.numerator, chance.denominator)
+    return percent.quantize(decimal.Decimal(10) ** -places, rounding)
+
+
+def fixed_text(chance, places):
+    percent = to_places(chance, places, decimal.ROUND_HALF_UP)
+    step = decimal.Decimal(10) ** -places
+    if 0 < chance < 1 and percent in (0, 100):
+        return f"under {step:f}%" if percent == 0 else f"over {100 - step:f}%"
+    return f"{percent:f}%"
+
+
+def bound_text(word, bound, as_fraction, places):
     if as_fraction:
         return f"at {word} {bound}" if bound < 1 else "under 1"
-    context = decimal.Context(4, decimal.ROUND_FLOOR if word == "least" else decimal.ROUND_CEILING)
+    rounding = decimal.ROUND_FLOOR if word == "least" else decimal.ROUND_CEILING
+    if places is not None:
+        percent = to_places(bound, places, rounding)
+        return f"at {word} {percent:f}%" if percent < 100 else f"under {100:.{places}f}%"
+    context = decimal.Context(4, rounding)
     percent = context.divide(100 * bound.numerator, bound.denominator)
     return f"at {word} {percent:.{3 - percent.adjusted()}f}%" if percent < 100 else "under 100%"
 
 
-def check_chance(shown, exact):
-    if "/" in shown:
+def check_chance(shown, exact, places):
+    if places is not None:
+        assert shown == fixed_text(exact, places)
+    elif "/" in shown:
         assert shown == f"{exact.numerator}/{exact.denominator}"
     elif shown.startswith("exactly 0 "):
         assert exact == 0
@@ -91,7 +112,7 @@ def alphabet_notes(template, alphabet):
     return [f"\n\nNote: {lead}: {' '.join(chars)}" for lead, chars in notes if chars]
 
 
-def check_case(rng, use_bounds):
+def check_case(rng, use_bounds, places):
     alphabet = "".join(rng.sample("0159OIBD", rng.randint(3, 5)))
     alphabet += "".join(rng.sample(MARKS, rng.randint(0, 2))) + rng.choice(["", "", "-"])
     groups = rng.sample(["0O", "1I", "59", "BD", "OQ", "QB", "I7L"], rng.randint(0, 4))
@@ -104,7 +125,8 @@ def check_case(rng, use_bounds):
     budget = Fraction(1, rng.randint(1, 8))
     arguments = ["-l", str(lifetime), "-a", alphabet]
     arguments += ["-b", f"1/{budget.denominator}", "-c", ",".join(groups)]
-    arguments += rng.choice([[], ["--fractions"]]) + ["--bounds"] * use_bounds
+    arguments += rng.choice([[], ["--fractions"]]) if places is None else [f"--decimals={places}"]
+    arguments += ["--bounds"] * use_bounds
     arguments += ["--", "".join(given), *map(str, volumes)]
     print(arguments)
     result = subprocess.run([os.environ["PROGRAM"], *arguments], capture_output=True, text=True)
@@ -179,13 +201,14 @@ def check_case(rng, use_bounds):
             limits = bounds(weights(template), most)
             assert limits[0] <= 1 - chances[most] <= limits[1] and exact_retry <= limits[2]
             words = zip(["least", "most", "most"], limits)
-            texts = [bound_text(word, limit, "--fractions" in arguments) for word, limit in words]
+            as_fraction = "--fractions" in arguments
+            texts = [bound_text(word, limit, as_fraction, places) for word, limit in words]
             assert (collision, retry) == (f"{texts[0]}, {texts[1]}", texts[2])
         else:
-            check_chance(collision, 1 - chances[most])
-            check_chance(retry, exact_retry)
+            check_chance(collision, 1 - chances[most], places)
+            check_chance(retry, exact_retry, places)
 
 
 for seed in range(250):
-    check_case(random.Random(seed), use_bounds=False)
-    check_case(random.Random(seed), use_bounds=True)
+    for use_bounds, places in itertools.product([False, True], [None, seed % 13]):
+        check_case(random.Random(seed), use_bounds, places)
