@@ -260,10 +260,21 @@ pub fn Chance.fixed(self, decimals: Decimals) -> Text {
   claim (read_fixed(result, decimals) == 100 * pow10(decimals)) == @equals(1, 1)
 
   certain = certain_units(decimals)
-  units = round(@cases.mul_int(certain), @total).to_int() else panic("it has at most 15 digits")
+  units = @nearest_units(certain)
   if units == 0 and not @is_zero() { return "under " + fixed_text(1, decimals) }
   if units == certain and not @is_one() { return "over " + fixed_text(certain - 1, decimals) }
   fixed_text(units, decimals)
+}
+
+// Returns this chance in units of which `certain` make 1, with halves going up.
+fn Chance.nearest_units(self, certain: Int) -> Int {
+  require certain > 0
+  claim not @is_below(2 * result - 1, 2 * certain) and @is_below(2 * result + 1, 2 * certain)
+  claim 0 <= result <= certain
+  claim (result == 0) == @is_below(1, 2 * certain)
+  claim (result == certain) == not @is_below(2 * certain - 1, 2 * certain)
+
+  round(@cases.mul_int(certain), @total).to_int() else panic("it's at most `certain`")
 }
 
 // Whether the text is a percentage with `decimals` places, which is this chance or the nearest one
