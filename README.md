@@ -57,6 +57,16 @@ The last two rows are for the default alphabet, or with no confusable characters
 
 It exits with 0 if it finds the shortest length, even when your own template is over the budget. It exits with 1 if no length is within the budget, 2 for a mistake in the input and 3 if any part of the job is too large for exact work.
 
+## A fixed number of decimal places
+`--decimals N` writes the two chances as bare percentages with N decimal places, to copy into a table. N is a whole number from 0 to 12, and it can't be given with `--fractions`. The rest of the report and the exit code stay the same. With `--decimals 4`, your template's rows in the example above are:
+
+      Collision chance: 0.2928%
+      Retry chance:     0.0008%
+
+- The exact chance is rounded once, to the nearest, with halves going up. The budget is compared with the exact chance, so one that's just over it may be written as equal to it, or lower.
+- With two places, `0.00%` always means impossible, and `100.00%` certain. Any other chance that would round to those is written as `under 0.01%` or `over 99.99%`. More places may give you a bare number.
+- With `--bounds`, a bound keeps its words, is rounded outward and has N places too, as in `at least 0.17%, at most 0.18%`. An upper bound that rounds up to 100% is `under 100.00%`.
+
 ## When to use `--bounds`
 Use it if you have more live codes than that table allows, or if you need a safe length quickly more than you need its exact odds. Wherever you'd get a verdict or a shortest length without it, you get the same one with it.
 
@@ -105,8 +115,10 @@ The proofs go from your template, confusable groups and budget to the text of th
 - The template that it recommends meets the budget on every day, and is called the shortest only if no shorter length does. It has all of your fixed characters, and the chances under it are its own. If you copy it back with the same `--alphabet`, it's read as the same template.
 - If it says that no length is within the budget, none is.
 - If your template can draw a character that your alphabet lacks, or any punctuation, a note lists it, even if no length will do or a part of the report is too large.
-- A chance is shown as impossible or certain only if it is, and no percentage is rounded to 0 or 100. A percentage is "exactly" right, "about" right to at least four digits, or truly "over 99.99%".
-- A bound is always written as "at least", "at most" or "under", and its percentage is rounded outward to four significant digits.
+- A chance is shown as impossible or certain only if it is, and no exact chance is rounded to 0% or 100%. Without `--decimals`, a percentage is "exactly" right, "about" right to at least four digits, or truly "over 99.99%".
+- With `--decimals N`, an exact chance is the nearest percentage with N places, with halves going up. Just where that would wrongly be 0% or 100%, it's truly "under" or "over" the one beside that.
+- A bound is always written as "at least", "at most" or "under", and its percentage is rounded outward to four significant digits, or to N places with `--decimals N`.
+- What's said here of the verdict and the recommended template holds with any `--decimals`. The odds and the search are worked out without regard to it.
 - Wherever there's a verdict or a shortest length without `--bounds`, there's the same one with it.
 
 **The limit:**
@@ -119,6 +131,7 @@ The proofs go from your template, confusable groups and budget to the text of th
 **Only tested:**
 - Reading the options and the volumes, splitting `--confusable` at commas and spaces, which characters `#`, `?` and `--alphabet` stand for, which are punctuation or ASCII letters and digits, and which input is a mistake.
 - That the bounds are those of the formulas above, and no looser. That the search by bounds is never refused within 100 random characters, that it stops at the first length that's surely within, and that it only turns to exact work after an open length. How long bounds take is only checked by test/large.py.
+- That `--decimals` leaves the rest of the report word for word as it was, and that `--decimals 0` writes no point.
 - Where the fixed characters stand among the random ones in a recommended template.
 - Printing the riskiest day, the budget, the lengths, the counts of codes, "1 in N" and the numbers of the exit codes.
 - The other notes, the order of the notes and of what they list, and that they list nothing more.
