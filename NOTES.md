@@ -31,7 +31,6 @@
 - In an alphabet or a confusable group, each character has to be one visible Unicode code point. A zero-width space, an accent that's written apart from its letter and a flag are refused. A template's fixed text may have them, and its length counts each code point.
 - The retry chance is that of the day's last code, given that the others all sound different. With no live codes it's 0, and when they outnumber the distinguishable ones it's 1.
 - Without `--decimals`, an exact percentage is rounded to four significant digits, or five if it rounds up to a power of ten, and says "exactly" only if nothing was rounded. A chance of up to 10% is also given as "1 in N", with N rounded.
-- With `--decimals N`, an exact chance is a bare percentage with N places, rounded once to the nearest, with halves going up. One that would round to 0% or 100% without being so is "under" the next percentage up, or "over" the next one down. N is from 0 to 12, and is refused together with `--fractions`.
 - A bound's percentage has four significant digits, or N places with `--decimals N`. It has trailing zeros and no "1 in N". Lower bounds round down, even to "at least 0.00%", and upper ones up. One that would then be "at most" 100% or more is "under 100%", or with two places "under 100.00%", and with `--fractions` one of 1 or more is "under 1". Bounds are compared with the budget before they're rounded.
 - With `--bounds`, both chances are written as exact if there are fewer than two live codes, or more than the distinguishable ones.
 - With `--bounds`, the verdict and the search are each worked out exactly only if the bounds leave that part open, and under the same limit as without it. If an open search is too large, the length that's shown is the shortest whose upper bound is within the budget, even if the template is shorter and was found to be within it by exact work.
