@@ -1,0 +1,24 @@
+# Reviews
+
+## 2027-01-07, of commit 3b3835a
+**No bug found.**
+
+### What was tried
+- 3,200 random jobs against a new model that works out the odds another way, each with no notation, with `--fractions` and with `--decimals`, and about half with `--bounds`. Budgets were often exactly a chance or a bound, or a hair under a chance. Every day, verdict, length, count and exit code matched, as did every exact fraction, "1 in N" and figure with fixed places.
+- Odd budgets, lifetimes, alphabets, groups, templates and values of `--decimals`, with invisible characters and invalid UTF-8.
+- Volumes from a link, a pipe, a folder, a closed input and the program's own report; files that are empty, cut short, in UTF-16, or have a byte-order mark, CRs or thousands separators; and output to a full disk, which fails with a message.
+- README's largest sizes for a budget of 1%, templates of up to 100,000 characters, and the largest volumes. With four running at once, the slowest took 83 s, or 108 s with `--fractions`, and none used over 21 MB.
+
+### For the owner to decide
+These follow README.md or NOTES.md, but could hurt a user. The first three turn "over" into "within" with no warning.
+
+1. **A file with two columns is read as twice as many days.** Take 30 lines of a day's number, a tab and `1500`, as pasted from a spreadsheet. `'******' -f FILE -l 7 -b 1%` says "day 60, with 6,087 live codes" and "within", at 0.8473%. `1500x30` is over, at 2.500%. Likewise, `1 500` is two days. Should a file with several numbers on each line be refused, or get a note?
+2. **A group of digits after an unquoted space becomes a day's volume.** README.md says to put "commas or spaces between groups", and doesn't say to quote them. `'*****' 900 -l 1 -b 1% -c 0O 59` says "within", at 0.8729%, and `-c 0O,59` is over, at 1.127%. A group with a letter is refused there. Should a volume straight after `-c GROUPS` be refused?
+3. **Punctuation outside ASCII is drawn with no note.** `'******' 7000 -l 1 -b 1% -a “A-Z0-9”`, with pasted curly quotes, says "within", at 0.8103%. So does `-a A-Z，0-9`, at 0.9502%. With `A-Z0-9` it's over, at 1.119%. An earlier ticket kept the note to ASCII, but rule 9 in NOTES.md says just "punctuation".
+4. **`--decimals` often gives no bare number,** which is NOTES.md's open question. README's first example with `--decimals 2` has `under 0.01%` in both retry rows, where the ticket's rounding gives `0.00%`. Those still have to be trimmed by hand for a register.
+5. **A chance that's over the budget can be written as equal to it.** `'******' 7000 -l 1 -b 1% --decimals 0` writes 1.119% as `1%`. The verdict says "over", but a register that holds only the number looks within.
+6. **`--bounds` may recommend a longer template than one that it has just passed.** `'********' 208000 -l 1 -b 0.765% --bounds` says that the template is within the budget, at 0.7639%, and then offers `*********`, as "a shorter one may be too". It's safe, but a character longer than is needed.
+
+The owner has already settled that the budget is for each day, what the retry chance means, and that other shapes of template aren't tried.
+
+In three harmless cases, the program accepts what NOTES.md says is refused: `--bounds` or `--fractions` given twice, a tab between confusable groups, and the blank Braille character U+2800 in an alphabet.
