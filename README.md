@@ -101,29 +101,35 @@ Your budget may fall between a length's bounds. Then the verdict on your templat
 - "This length is within the budget, but a shorter one may be too." comes with the shortest length whose upper bound meets the budget, if there is one. That length is safe to use.
 
 ## What's proved, and what's tested
-The proofs go from your template, confusable groups and budget to the text of the report. They measure it against a list of every code that the template can make, fixed characters included, and of every way to draw the live ones. Those definitions are in src/codes.stet and src/request.stet. The proofs hold for every run that doesn't crash or run out of memory.
+The proofs go from your template, confusable groups and budget to the text of the report. They compare it with what you'd find by listing every code that the template can make, and every way to draw the live ones. Those definitions are in src/codes.stet and src/request.stet. The proofs hold for every run that doesn't crash or run out of memory.
+
+A "length" here is your template, made longer or shorter as described above. Nothing is proved of other shapes, which may meet the budget with fewer characters, or where no length of yours does.
 
 **The odds,** wherever they aren't refused as too large:
 - Two characters are confused just when a chain of your groups links them, and two codes collide just when they're the same or differ only in such characters. Fixed characters add nothing.
 - A character that your template can't draw is never confused with another, and so links no sounds, unless it's an ASCII letter or digit.
-- The collision and retry chances are exactly those of that list of draws. Where bounds are given instead, those chances lie within them, and neither is certain. Nothing is bounded without `--bounds`.
+- Without `--bounds`, the collision and retry chances are exact. Where it gives bounds, the exact chances lie within them, and neither is certain.
 - The collision chance is exactly one just when live codes outnumber the distinguishable ones, and zero just when there are fewer than two.
 - No day has more live codes than the riskiest day, or a higher collision chance.
 
-**The report:**
-- Unless its bounds leave that open, it says "within" if your template meets the budget on every day, and "over" if it doesn't. The budget is the number that you wrote.
+**The report,** with or without `--decimals` or `--fractions`:
+- It says "within" if your template meets the budget that you wrote on every day, and "over" if it doesn't, unless it says that the job is too large or that the bounds can't tell.
 - The template that it recommends meets the budget on every day, and is called the shortest only if no shorter length does. It has all of your fixed characters, and the chances under it are its own. If you copy it back with the same `--alphabet`, it's read as the same template.
 - If it says that no length is within the budget, none is.
-- If your template can draw a character that your alphabet lacks, or any punctuation, a note lists it, even if no length will do or a part of the report is too large.
-- A chance is shown as impossible or certain only if it is, and no exact chance is rounded to 0% or 100%. Without `--decimals`, a percentage is "exactly" right, "about" right to at least four digits, or truly "over 99.99%".
-- With `--decimals N`, an exact chance is the nearest percentage with N places, with halves going up. Just where that would wrongly be 0% or 100%, it's truly "under" or "over" the one beside that.
+- If your template can draw a character that your alphabet lacks, or any ASCII punctuation, a note lists it, even if no length will do or a part of the report is too large.
+- Wherever there's a verdict or a shortest length without `--bounds`, there's the same one with it. The proof supposes that both runs have the same limit on work, as they do.
+
+**How a chance is written:**
+- A chance is shown as impossible or certain only if it is, and no exact chance is rounded to 0% or 100%.
+- Without `--decimals`, "exactly" means that nothing was rounded, "about" is right to at least four digits, and "over 99.99%" is true.
+- With `--decimals N`, an exact chance is the nearest percentage with N places, with halves going up. The only exception is one that would be rounded to 0% or 100%, which is written as in `under 0.01%` or `over 99.99%`.
 - A bound is always written as "at least", "at most" or "under", and its percentage is rounded outward to four significant digits, or to N places with `--decimals N`.
-- What's said here of the verdict and the recommended template holds with any `--decimals`. The odds and the search are worked out without regard to it.
-- Wherever there's a verdict or a shortest length without `--bounds`, there's the same one with it.
 
 **The limit:**
 - At most 100 MB of volumes is read. Working out the odds and writing the report always come to an end.
-- What the last two rows of the table above promise is never refused, though the other part of the report may be. With those templates, nor are the odds once live codes outnumber the distinguishable ones, for any volumes that are accepted (up to a trillion a day, for a million days). For the right-hand column, the proof supposes that each sound has one, two or five characters. That those groups give that is only tested.
+- What the last two rows of the table above promise is never refused as too large, though the other part of the report may be.
+- For the templates of those rows, a certain collision is reported for any volumes that are accepted (up to a trillion a day, for a million days).
+- For the table's right-hand column, both of those proofs suppose that each sound has one, two or five characters. It's only tested that `0O,1I,MN,FS,BDPTV` gives such sounds.
 - With `--bounds`, a template of up to 100 random characters always gets its bounds or its exact odds, for any volumes that are accepted.
 
 **Checked on every call:** that each chance lies between 0 and 1, and that what `--fractions` cancels really divides both halves. Given that check, the fraction is proved to equal the chance. That it's in lowest terms is only tested.
