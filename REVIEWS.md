@@ -22,3 +22,23 @@ These follow README.md or NOTES.md, but could hurt a user. The first three turn 
 The owner has already settled that the budget is for each day, what the retry chance means, and that other shapes of template aren't tried.
 
 In three harmless cases, the program accepts what NOTES.md says is refused: `--bounds` or `--fractions` given twice, a tab between confusable groups, and the blank Braille character U+2800 in an alphabet.
+
+## 2027-01-07, a second review, of commit ccf847e
+**No bug found.** The code is the same as in the review above, whose six points are still open.
+
+### What was tried
+All runs were of the release build.
+- About 400 random jobs against another new model, with up to 260 live codes, up to 16 random characters, groups of many sizes, and alphabets of up to 700 characters, Cyrillic and emoji among them. Every verdict, length, exact fraction, default percentage and "1 in N" matched. One job was refused as too large.
+- Every count of live codes up to those in the first two rows of README's table, since a smaller job can take more work than a larger one. That used a copy of the work estimate, and five of its predictions were confirmed by running them. With the default alphabet, it refuses none.
+- Confusable groups of several sizes, which make the most work. A job with both parts near the limit took 113 s.
+- About 70 ways to write or misplace an option, such as `-l3`, `-a=A-Z`, `--`, one dash for two, and a regular expression as the template.
+- Volumes with blank lines, no-break spaces, quotes, comments or two files joined, and from a slow pipe. A closed output, an interrupt, and the same job twice.
+
+### For the owner to decide
+These follow README.md or NOTES.md on a fair reading, but could hurt a user. They're numbered on from the review above.
+
+7. **Capital and small letters count as different sounds, with no note.** `'******' 7000 -l 1 -b 1% -a 0-9A-Za-z` says "within", at 0.04312%. But `a` and `A` are the same over the phone, and with `-c Aa,Bb,…,Zz` it's over, at 1.653%. Only NOTES.md gives this rule. Should an alphabet with both cases of a letter get a note?
+8. **A single volume is one day's, and not every day's.** `'******' 500 -l 90 -b 1%` says "within" and recommends `*****`, which is shorter still. For 500 a day, `500x90`, the six characters have a chance of at least 31.74%, and it takes eight. A note does say that the volumes cover only 1 day, but it comes after the advice, and doesn't say that the risk may be higher or mention `500x90`. Should it, or should that input be refused?
+9. **A blank line in a volumes file is skipped, and isn't a day with no codes.** Take four weeks of five lines of `1000` and two blank lines, as pasted from a spreadsheet with empty weekends. `'******' -f FILE -l 7 -b 1%` says "day 7, with 7,000 live codes" and "over", at 1.119%. With `0` on those lines it's day 5, with 5,000, and within, at 0.5725%. That errs on the safe side, but nothing warns of it, and neither README.md nor NOTES.md gives the rule.
+10. **The first two rows of README's table name no alphabet, and the first fails for others.** `'******' 150000 -l 1 -b 1% -a 2-9A-HJ-NP-Z`, with README's own sample alphabet, works for a minute and exits with 3, with no shortest length. So does `'******' 18000 -l 1 -b 1% -a A-Z -c 0O,1I,MN,FS,BDPTV`, where the table has 20,000. `--bounds` answers both at once. README.md limits only "the last two rows" to the default alphabet. If the first two are meant for any alphabet, this breaks rule 6 in NOTES.md. If not, README.md should say so.
+11. **A long template can be refused with hardly any live codes.** With 25 `*` and `10 -l 1 -b 1% -c 0O,1IL,BCDEGPT,FSXHZ,MN`, it works for about 15 s and says that the template's odds are too large. It does so even for one live code, where the chance is plainly 0. `--bounds` answers at once. README.md doesn't say that groups of many different sizes lower the limit so far.
