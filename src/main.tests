@@ -1,5 +1,5 @@
 // These tests run the real main on a simulated machine.
-import server/scenarios { CommandResult, run_command }
+import server/scenarios { CommandResult, run_command, write_file }
 
 fn with_tool(scene: fn()) {
   scenarios.run(main, autostart: false, files: [("days.txt", "\u{feff}3\r\n9\r\n2x2\r\n")], scene)
@@ -192,6 +192,52 @@ test "volumes can come from a file or from standard input" with scenarios {
     expect expected.stdout.starts_with("Riskiest day: day 3, with 14 live codes\n")
     expect run_command("'####' -f days.txt -l 3 -b 1%") == expected
     expect run_command("'####' -f - -l 3 -b 1%", input: "3 9 2 2") == expected
+  })
+}
+
+fn refused_line(number: Int) -> CommandResult {
+  refused(2, "line {number} has several entries: write one volume on each line, and nothing else")
+}
+
+test "a file with several columns and several rows is refused" with scenarios {
+  with_tool(() => {
+    var sheet = ""
+    for day in 1..=30 { sheet.add("{day}\t1500\n") }
+    write_file("sheet.txt", sheet)
+    expect run_command("'******' -f sheet.txt -l 7 -b 1%") == refused_line(1)
+
+    for (input, number) in [
+      ("900\r\n\r1 500\n700 2\n", 3),
+      ("Day\tCodes\n1\t1500\n", 1),
+      ("1x1000001\n1000000000001\n1 500", 3),
+    ] {
+      expect run_command("'******' -f - -l 1 -b 1%", input: input) == refused_line(number)
+    }
+  })
+}
+
+const one_line_report = """
+  Riskiest day: day 4, with 14 live codes
+  Risk budget:  exactly 1% (1 in 100)
+
+  Your template is within the budget.
+    Template:         ***
+    Length:           3 characters, 3 random
+    Possible codes:   46,656
+    Distinguishable:  46,656
+    Collision chance: about 0.1949% (1 in 513)
+    Retry chance:     about 0.02786% (1 in 3,589)
+
+  That's also the shortest length within the budget.
+
+  """
+
+test "a file may have all of its volumes on one line, and arguments may have any lines"
+    with scenarios {
+  with_tool(() => {
+    expected = CommandResult { stdout: one_line_report }
+    expect run_command("'***' -f - -l 2 -b 1%", input: "\r\n5 5x2\t9\r\n \r\n") == expected
+    expect run_command("'***' '5 5\n5 9' -l 2 -b 1%") == expected
   })
 }
 
