@@ -241,6 +241,64 @@ test "a file may have all of its volumes on one line, and arguments may have any
   })
 }
 
+table Cell | text: Str {
+  zero     | "0"
+  few      | "7"
+  many     | "12"
+  repeated | "5x2"
+}
+
+table Gap   | text: Str {
+  space     | " "
+  tab       | "\t"
+  form_feed | "\u{c}"
+  wide      | " \t "
+}
+
+table LineEnd | text: Str {
+  lf          | "\n"
+  crlf        | "\r\n"
+  cr          | "\r"
+}
+
+type Cells = List<Cell> where it.size <= 3
+data Row { cells: Cells, gap: Gap, is_padded: Bool, end: LineEnd }
+type Rows = List<Row> where it.size <= 5
+
+fn sheet_text(rows: Rows) -> Text {
+  var text = ""
+  for row in rows {
+    padding = if row.is_padded { row.gap.text } else { "" }
+    line = padding + row.cells.map(cell => cell.text).join(row.gap.text) + padding + row.end.text
+
+    // Keep a blank row's LF from making one CRLF with the end of the row above.
+    if text.ends_with("\r") and line == "\n" { text.add(" ") }
+    text.add(line)
+  }
+
+  text
+}
+
+test "a sheet gets the report of its volumes just if it has one row or one column" (
+  rows: Rows,
+  has_last_end: Bool,
+) with scenarios {
+  text = sheet_text(rows)
+  input = if has_last_end { text[..] } else { text.trim_end() }
+  daily = rows.flat_map(row => row.cells).map(cell => cell.text).join(" ")
+  has_rows = rows.count(row => not row.cells.is_empty()) > 1
+  with_tool(() => {
+    expected = match rows.find_where(row => row.cells.size > 1) {
+      some(at) if has_rows => refused_line(at + 1)
+      else => run_command("'###' {daily} -l 2 -b 1%")
+    }
+
+    write_file("sheet.txt", input)
+    expect run_command("'###' -f sheet.txt -l 2 -b 1%") == expected
+    expect run_command("'###' -f - -l 2 -b 1%", input: input) == expected
+  })
+}
+
 test "it exits with 1 if no length is within the budget" with scenarios {
   with_tool(() => {
     zero = run_command("'##' 2 -l 1 -b 0%")
