@@ -15,10 +15,12 @@
 9. Punctuation in my alphabet is never counted without my being told, and only an ASCII letter, an ASCII digit or a character that my template can draw ever links two sounds.
 10. Wherever I get a verdict or a shortest length without `--bounds`, I get the same one with it.
 11. `--decimals` changes only how the two chances are written. The verdict, the recommended length and the exit code of a report are the same as without it.
+12. A file with several columns and several rows never gets a report.
 
 ## Other rules
 - The riskiest day is the first one with the most live codes, even if a collision is already certain on an earlier day.
 - No codes are live before day 1, and none are issued after the last volume. The report has a note if the volumes cover less than a lifetime.
+- In a file or standard input, a line ends at LF, CRLF or CR, and blank lines count in line numbers. Any word counts as a column, even a heading or a date. The refusal of columns comes before any complaint about one volume, or about too many codes or days. Volumes on the command line may have any line breaks.
 - The budget is for each day, and not for the whole period. A chance that equals it is within it, so every template is within a budget of 100%, with or without `--bounds`.
 - Only `--confusable` can be given more than once. Any other option that's repeated is refused.
 - A budget without a `%` or a `/` is refused, since 0.5 could be a half or half a percent.

@@ -77,7 +77,14 @@ fn read_volumes(options: Options) -> Volumes {
         fail bad_input("{e}")
       }
 
-      bytes.utf8_lossy().trim_prefix("\u{feff}")
+      contents: Text = bytes.utf8_lossy().trim_prefix("\u{feff}")
+      if volumes.first_line_with_columns(contents) is some(line) {
+        fail bad_input(
+          "line {line} has several entries: write one volume on each line, and nothing else"
+        )
+      }
+
+      contents
     }
   }
 

@@ -893,6 +893,7 @@ test "no text makes a parser panic" (text: Text) {
   _ = Alphabet.parse(text) catch _ {}
   _ = Confusables.parse(text) catch _ {}
   _ = volumes.parse(text) catch _ {}
+  _ = volumes.first_line_with_columns(text)
   given = Template.parse(text, Alphabet.digits()) catch _ { return }
   expect given.text() == text
 }

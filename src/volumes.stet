@@ -35,6 +35,25 @@ pub fn parse(text: Str) -> Volumes {
   volumes
 }
 
+// If the text has both rows and columns, returns the number of the first line with several words.
+// Reading those as one day after another would mix a column of day numbers, say, with the volumes.
+pub fn first_line_with_columns(text: Str) -> Int? {
+  var line_number = 0, rows = 0, first: Int? = none
+
+  // A line ends at LF, CRLF or CR.
+  for until_lf in text.split('\n') {
+    for line in until_lf.trim_suffix("\r").split('\r') {
+      line_number += 1
+      columns = line.words().count()
+      if columns > 0 { rows += 1 }
+      if columns > 1 and first is none { first = line_number }
+      if rows > 1 and first is not none { return first }
+    }
+  }
+
+  none
+}
+
 fn is_number(text: Str) -> Bool {
   not text.is_empty() and text.bytes.all(byte => byte.is_digit())
 }

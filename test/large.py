@@ -11,10 +11,10 @@ if hasattr(sys, "set_int_max_str_digits"):
     sys.set_int_max_str_digits(0)
 
 
-def run(exit_code, *arguments, timeout=None):
+def run(exit_code, *arguments, timeout=None, error_has=""):
     command = [os.environ["PROGRAM"], *arguments]
     result = subprocess.run(command, capture_output=True, text=True, timeout=timeout)
-    assert result.returncode == exit_code, result
+    assert result.returncode == exit_code and error_has in result.stderr, result
     return result.stdout
 
 
@@ -56,6 +56,11 @@ assert run(0, "****", "-f", "days", "-l", "30", "-b", "1%") == report
 with open("days", "a") as days:
     days.write("\n")
 assert run(3, "****", "-f", "days", "-l", "30", "-b", "1%") == ""
+
+# The most lines, with two columns in the last.
+with open("days", "w") as days:
+    days.write("3" + "\r" * 99_999_996 + "1 4")
+assert run(2, "****", "-f", "days", "-l", "30", "-b", "1%", error_has="line 99999997 ") == ""
 
 # The most live codes. Their collision is certain, and the search for a length is refused.
 report = run(3, "****", "1000000000000x1000000", "-l", "1000000", "-b", "1%")
