@@ -147,6 +147,49 @@ test "it notes punctuation in the alphabet, if the template draws it" with scena
   })
 }
 
+fn cases_note(pairs: Str) -> Text {
+  "\nNote: these count as different sounds, unless you list them as confusable: {pairs}\n"
+}
+
+const both_cases_report = """
+  Riskiest day: day 1, with 40 live codes
+  Risk budget:  exactly 1% (1 in 100)
+
+  Your template is within the budget.
+    Template:         ***
+    Length:           3 characters, 3 random
+    Possible codes:   238,328
+    Distinguishable:  195,112
+    Collision chance: about 0.5112% (1 in 196)
+    Retry chance:     about 0.02562% (1 in 3,903)
+
+  That's also the shortest length within the budget.
+
+  """
+
+test "it notes letters in both cases, unless the groups link them" with scenarios {
+  with_tool(() => {
+    pairs = "Cc,Dd,Ee,Ff,Gg,Hh,Ii,Jj,Kk,Ll,Mm,Nn,Oo,Pp,Qq,Rr,Ss,Tt,Uu,Vv,Ww,Xx,Yy,Zz"
+    expect run_command("'***' 40 -l 1 -b 1% -a 0-9A-Za-z -c Aa,B8,8b,CD")
+      == CommandResult { stdout: both_cases_report + cases_note(pairs) }
+
+    job = "'******' 7000 -l 1 -b 1% -a 0-9A-Za-z"
+    apart = run_command(job).stdout
+    expect apart.contains("about 0.04312%") and apart.ends_with(cases_note("Aa,Bb,{pairs}"))
+    linked = run_command("{job} -c Aa,Bb,{pairs}").stdout
+    expect linked.contains("about 1.653%") and not linked.contains("Note")
+  })
+}
+
+test "both cases are only noted if a * draws both" with scenarios {
+  with_tool(() => {
+    for arguments in [`'\*??#' -a 0-9A-Za-z`, "'?*' -a a-z", "'a*' -a A-Z", "'**' -a ABcd"] {
+      result = run_command("{arguments} 5 -l 1 -b 1%")
+      expect result.exit_code == 0 and not result.stdout.contains("different sounds")
+    }
+  })
+}
+
 const noted_report = """
   Riskiest day: day 2, with 10 live codes
   Risk budget:  exactly 0 (impossible)
