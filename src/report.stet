@@ -229,6 +229,7 @@ fn with_commas(number: Integer) -> Text { number.decimal().with_commas() }
 const unused_lead = "Note: these are listed as confusable, but are never drawn:"
 const outside_lead = "Note: --alphabet only sets *, so your template can still draw:"
 const punctuation_lead = "Note: this punctuation is drawn as part of the alphabet:"
+const cases_lead = "Note: these count as different sounds, unless you list them as confusable:"
 
 // Whether one of the notes begins with `lead`, and has `char` after that.
 spec fn is_noted(lines: [Text], lead: Str, char: Char) -> Bool {
@@ -253,6 +254,19 @@ pub fn notes(request: Request) -> List<Text> {
   claim every char: Char {
     if request.template.can_draw(char) and is_punctuation(char) {
       is_noted(result, punctuation_lead, char)
+    }
+  }
+
+  // Nor are both cases of an ASCII letter, as different sounds.
+  claim every capital: Char {
+    every small: Char {
+      if capital is 'A'..='Z'
+          and Int(small) - Int('a') == Int(capital) - Int('A')
+          and request.template.star_can_draw(capital)
+          and request.template.star_can_draw(small)
+          and not request.confusables.confuses(capital, small) {
+        is_noted(result, cases_lead, capital) and is_noted(result, cases_lead, small)
+      }
     }
   }
 

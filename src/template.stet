@@ -65,6 +65,11 @@ pub spec fn Template.can_draw(self, char: Char) -> Bool {
   }
 }
 
+// Whether the template has a random *, and that may be this character.
+pub spec fn Template.star_can_draw(self, char: Char) -> Bool {
+  @pieces.has(:random(:custom)) and @alphabet.chars.has(char)
+}
+
 // Whether `places` has the weights of the template's random characters.
 pub spec fn Template.has_places(self, places: [Place], confusables: Confusables) -> Bool {
   are_places(places, wildcards(@pieces), @alphabet, confusables)
