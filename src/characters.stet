@@ -255,6 +255,14 @@ pub fn Confusables.merge(self, alphabet: Alphabet) -> Weights {
   weights.values().map(count => Weight(count))
 }
 
+// Whether this is an ASCII capital that isn't confused with its small letter.
+pub fn Confusables.splits_cases(self, char: Char) -> Bool {
+  claim result == (char is 'A'..='Z' and not @confuses(char, char.lower_ascii()))
+
+  proof confused_means_one_sound(self, char, char.lower_ascii())
+  char is 'A'..='Z' and @sound_of(char) != @sound_of(char.lower_ascii())
+}
+
 // How many of `chars` have each sound.
 pub spec fn Confusables.weights(self, chars: [Char]) -> [Int] {
   heard = @sounds_of(chars)

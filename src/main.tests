@@ -135,7 +135,7 @@ test "it notes what # and ? can draw that the alphabet lacks" with scenarios {
 test "it notes punctuation in the alphabet, if the template draws it" with scenarios {
   with_tool(() => {
     // This alphabet has 37 characters too.
-    plain = run_command("'****' 20 -l 1 -b 1% -a A-Za0-9").stdout
+    plain = without_cases_note(run_command("'****' 20 -l 1 -b 1% -a A-Za0-9"))
     expect plain.contains("Possible codes:   1,874,161")
     expect run_command("'****' 20 -l 1 -b 1% -a A-Z/0-9") == CommandResult {
       stdout: plain + "\nNote: this punctuation is drawn as part of the alphabet: /\n",
@@ -149,6 +149,11 @@ test "it notes punctuation in the alphabet, if the template draws it" with scena
 
 fn cases_note(pairs: Str) -> Text {
   "\nNote: these count as different sounds, unless you list them as confusable: {pairs}\n"
+}
+
+// For a job that has an `a` only to stand in for another character.
+fn without_cases_note(result: CommandResult) -> Text {
+  result.stdout.strip_suffix(cases_note("Aa")) else panic("it notes A and a")
 }
 
 const both_cases_report = """
@@ -435,7 +440,7 @@ test "a link may be an undrawn letter, or any character that's drawn" with scena
     }
 
     // The alphabet's note lists only ASCII punctuation.
-    merged = run_command("'****' 50 -l 1 -b 1% -a A-Za -c BDMNa").stdout
+    merged = without_cases_note(run_command("'****' 50 -l 1 -b 1% -a A-Za -c BDMNa"))
     expect run_command("'****' 50 -l 1 -b 1% -a A-Z– -c B–D,M–N")
       == CommandResult { stdout: merged }
     expect run_command("'****' 50 -l 1 -b 1% -a A-Z/ -c B/D,M/N") == CommandResult {

@@ -290,7 +290,26 @@ pub fn notes(request: Request) -> List<Text> {
   marks = drawn.keys().filter(is_punctuation).sorted()
   if not marks.is_empty() { lines.push(listing(punctuation_lead, marks)) }
 
+  letters = letters_with_two_sounds(given, confusables)
+  if not letters.is_empty() { lines.push(case_listing(letters)) }
+
   lines
+}
+
+// Returns the capital of each ASCII letter that a * draws in both cases, as different sounds.
+fn letters_with_two_sounds(given: Template, confusables: Confusables) -> List<Char> {
+  claim every char: Char {
+    result.has(char)
+      == (char is 'A'..='Z'
+        and given.star_can_draw(char)
+        and given.star_can_draw(char.lower_ascii())
+        and not confusables.confuses(char, char.lower_ascii()))
+  }
+
+  drawn = given.star_chars()
+  drawn.keys()
+    .filter(char => confusables.splits_cases(char) and drawn.has(char.lower_ascii()))
+    .sorted()
 }
 
 fn listing(lead: Str, chars: [Char]) -> Text {
@@ -298,5 +317,25 @@ fn listing(lead: Str, chars: [Char]) -> Text {
 
   var line: Text = lead
   for char in chars { line.add(" {char}") }
+  line
+}
+
+// Lists both cases of each letter as --confusable takes them, as in Aa,Bb.
+fn case_listing(capitals: [Char]) -> Text {
+  claim every capital in capitals {
+    lists(result, cases_lead, capital) and lists(result, cases_lead, capital.lower_ascii())
+  }
+
+  var line: Text = cases_lead
+  for at, capital in capitals {
+    invariant cases_lead.char_list().is_prefix_of(line.char_list())
+    invariant every done in capitals[..at] {
+      lists(line, cases_lead, done) and lists(line, cases_lead, done.lower_ascii())
+    }
+
+    line.add(if at == 0 { " " } else { "," })
+    line.add("{capital}{capital.lower_ascii()}")
+  }
+
   line
 }

@@ -199,6 +199,13 @@ pub fn Template.drawn_chars(self) -> Set<Char> {
   Set.of(used.flat_map(wildcard => @alphabet_of(wildcard).chars))
 }
 
+// Returns the alphabet's characters, or none of them if the template has no random *.
+pub fn Template.star_chars(self) -> Set<Char> {
+  claim every char: Char { result.has(char) == @star_can_draw(char) }
+
+  if @pieces.has(:random(:custom)) { Set.of(@alphabet.chars) } else { Set() }
+}
+
 fn Template.alphabet_of(self, wildcard: Wildcard) -> Alphabet {
   match wildcard {
     :digit => Alphabet.digits()

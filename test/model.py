@@ -15,12 +15,18 @@ from fractions import Fraction
 MARKS = [char for char in string.punctuation if char not in ",-[]"]
 
 
-def sound_weights(alphabets, groups):
-    """Lists every code, and returns how many there are of each sound."""
-    sound = {char: frozenset(char) for char in "".join(alphabets + groups)}
+def sounds(chars, groups):
+    """Maps each character to all those that sound like it."""
+    sound = {char: frozenset(char) for char in chars + "".join(groups)}
     for group in groups:
         linked = frozenset().union(*(sound[char] for char in group))
         sound.update((char, linked) for char in linked)
+    return sound
+
+
+def sound_weights(alphabets, groups):
+    """Lists every code, and returns how many there are of each sound."""
+    sound = sounds("".join(alphabets), groups)
     codes = itertools.product(*alphabets)
     return list(Counter(tuple(sound[char] for char in code) for code in codes).values())
 
@@ -100,22 +106,32 @@ def check_chance(shown, exact, places):
         assert shown.partition("%")[2] == (one_in if exact <= Fraction(1, 10) else "")
 
 
-def alphabet_notes(template, alphabet):
+def alphabet_notes(template, alphabet, groups):
     """Returns the notes about the alphabet, which end the report."""
     drawn = string.digits * ("#" in template) + string.ascii_uppercase * ("?" in template)
     outside = [char for char in drawn if char not in alphabet]
-    marks = [char for char in string.punctuation if char in alphabet and "*" in template]
-    notes = [
-        ("--alphabet only sets *, so your template can still draw", outside),
-        ("this punctuation is drawn as part of the alphabet", marks),
+    starred = alphabet * ("*" in template)
+    marks = [char for char in string.punctuation if char in starred]
+    sound = sounds(starred, groups)
+    cases = [
+        capital + small
+        for capital, small in zip(string.ascii_uppercase, string.ascii_lowercase)
+        if capital in starred and small in starred and small not in sound[capital]
     ]
-    return [f"\n\nNote: {lead}: {' '.join(chars)}" for lead, chars in notes if chars]
+    notes = [
+        ("--alphabet only sets *, so your template can still draw", " ".join(outside)),
+        ("this punctuation is drawn as part of the alphabet", " ".join(marks)),
+        ("these count as different sounds, unless you list them as confusable", ",".join(cases)),
+    ]
+    return [f"\n\nNote: {lead}: {listed}" for lead, listed in notes if listed]
 
 
 def check_case(rng, use_bounds, places):
     alphabet = "".join(rng.sample("0159OIBD", rng.randint(3, 5)))
+    alphabet += "".join(rng.sample("oibd", rng.randint(0, 3)))
     alphabet += "".join(rng.sample(MARKS, rng.randint(0, 2))) + rng.choice(["", "", "-"])
     groups = rng.sample(["0O", "1I", "59", "BD", "OQ", "QB", "I7L"], rng.randint(0, 4))
+    groups += rng.sample(["oO", "Li", "bd", "dD"], rng.randint(0, 2))
     groups += [rng.choice("0B") + rng.choice(alphabet[2:] + "/-é") + "7"] * rng.randint(0, 1)
     given = list(rng.choice(["*", "**", "****", "#*", "?*", "*#", "?#"]))
     for fixed in rng.sample(["0", "O", "-", "é", " ", "\\#", "\\*", "\\\\"], rng.randint(0, 4)):
@@ -146,8 +162,9 @@ def check_case(rng, use_bounds, places):
     riskiest = min(day for day in live if live[day] == most)
     assert report.startswith(f"Riskiest day: day {riskiest}, with {most} live code")
 
-    notes = alphabet_notes(given, alphabet)
-    assert report.endswith("".join(notes) + "\n") and report.count("alphabet") == len(notes)
+    notes = alphabet_notes(given, alphabet, groups)
+    assert report.endswith("".join(notes) + "\n")
+    assert report.count("alphabet") + report.count("different sounds") == len(notes)
 
     def weights(template):
         alphabets = {"#": "0123456789", "?": "ABCDEFGHIJKLMNOPQRSTUVWXYZ", "*": alphabet}
