@@ -147,6 +147,27 @@ test "it notes punctuation in the alphabet, if the template draws it" with scena
   })
 }
 
+fn non_ascii_note(chars: Str) -> Text {
+  "\nNote: these characters outside ASCII are drawn as part of the alphabet: {chars}\n"
+}
+
+test "it notes characters outside ASCII, by code point, if the template draws them" with scenarios {
+  with_tool(() => {
+    for (alphabet, chance, chars) in [
+      ("“A-Z0-9”", "0.8103%", "“ ”"),
+      ("A-Z，0-9", "0.9502%", "，"),
+      ("👍A-Z0-9é", "0.8103%", "é 👍"),
+      ("A-Z0-9\u{2800}", "0.9502%", "\u{2800}"),
+    ] {
+      result = run_command("'******' 7000 -l 1 -b 1% -a {alphabet}")
+      expect result.exit_code == 0 and result.stdout.contains("Collision chance: about {chance}")
+      expect result.stdout.ends_with("within the budget.\n{non_ascii_note(chars)}")
+    }
+
+    expect not run_command(`'é\*#' 5 -l 1 -b 1% -a 0-9é`).stdout.contains("Note")
+  })
+}
+
 fn cases_note(pairs: Str) -> Text {
   "\nNote: these count as different sounds, unless you list them as confusable: {pairs}\n"
 }
