@@ -229,6 +229,7 @@ fn with_commas(number: Integer) -> Text { number.decimal().with_commas() }
 const unused_lead = "Note: these are listed as confusable, but are never drawn:"
 const outside_lead = "Note: --alphabet only sets *, so your template can still draw:"
 const punctuation_lead = "Note: this punctuation is drawn as part of the alphabet:"
+const non_ascii_lead = "Note: these characters outside ASCII are drawn as part of the alphabet:"
 const cases_lead = "Note: these count as different sounds, unless you list them as confusable:"
 
 // Whether one of the notes begins with `lead`, and has `char` after that.
@@ -254,6 +255,13 @@ pub fn notes(request: Request) -> List<Text> {
   claim every char: Char {
     if request.template.can_draw(char) and is_punctuation(char) {
       is_noted(result, punctuation_lead, char)
+    }
+  }
+
+  // Nor is any character outside ASCII.
+  claim every char: Char {
+    if request.template.can_draw(char) and Int(char) > 127 {
+      is_noted(result, non_ascii_lead, char)
     }
   }
 
