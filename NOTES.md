@@ -16,7 +16,7 @@
 10. Wherever I get a verdict or a shortest length without `--bounds`, I get the same one with it.
 11. `--decimals` changes only how the two chances are written. The verdict, the recommended length and the exit code of a report are the same as without it.
 12. A file with several columns and several rows never gets a report.
-13. If `*` can draw both cases of an ASCII letter as different sounds, I'm told.
+13. If `*` can draw a character outside ASCII, or both cases of an ASCII letter as different sounds, I'm told.
 
 ## Other rules
 - The riskiest day is the first one with the most live codes, even if a collision is already certain on an earlier day.
@@ -28,7 +28,7 @@
 - A template grows by repeating its last random character, and shrinks by dropping random characters from the end. Other shapes aren't tried, even shorter ones.
 - A recommended template keeps every fixed character, and has at least one random one. A template with no random character is refused.
 - The report has a note for confusable characters that are never drawn.
-- The note on cases looks only at the alphabet, so `?*` with `-a a-z` has none. It lists the letters alphabetically.
+- The note on cases looks only at the alphabet, so `?*` with `-a a-z` has none. It lists the letters alphabetically, and comes last. Just before it comes the note on characters outside ASCII, which lists them by code point, letters included.
 - A confusable group may hold only ASCII letters, ASCII digits and characters that the template can draw. The refusal names the first other one, by its code point if it can't be seen alone, and advises commas. It comes after any complaint about the alphabet or the template.
 - Confusion is followed through an ASCII letter or digit even if it's never drawn, so `0O,OQ` merges 0 and Q in an alphabet with no O.
 - A confusable group of one character is refused. So is an alphabet that repeats a character, has a space, a comma or a square bracket, or has a range that isn't within 0-9, A-Z or a-z. Control characters are refused everywhere.

@@ -32,7 +32,7 @@ Build it with `stet release -o out/code-budget`, and then:
 | `--lifetime` | The days that a code is live, including the day that it's issued. |
 | `--budget` | The highest collision chance to allow on any one day, as in `0.1%` or `1/1000`. The chance of a collision on some day of a long period is higher. |
 | `--confusable` | Groups of characters that sound alike, each written out in full, with no ranges. Put commas or spaces between groups. Groups that share a character are merged. A group may hold only ASCII letters, ASCII digits and characters that your template can draw, so `B/D` and `B-E` are usually refused. |
-| `--alphabet` | What `*` is drawn from, as in `2-9A-HJ-NP-Z`. The default is `0-9A-Z`. Write no commas, spaces or square brackets. Any other character stands for itself, and a note lists any punctuation that's drawn. The alphabet doesn't change `#` or `?`, and a note lists whatever those can draw that it lacks. Capital and small letters are different sounds, unless your groups link them. If `*` draws both cases of an ASCII letter as different sounds, a note lists them ready for `--confusable`, as in `Aa,Bb`. |
+| `--alphabet` | What `*` is drawn from, as in `2-9A-HJ-NP-Z`. The default is `0-9A-Z`. Write no commas, spaces or square brackets. Any other character stands for itself, and notes list any punctuation that's drawn, and any character outside ASCII, such as a pasted curly quote. The alphabet doesn't change `#` or `?`, and a note lists whatever those can draw that it lacks. Capital and small letters are different sounds, unless your groups link them. If `*` draws both cases of an ASCII letter as different sounds, a note lists them ready for `--confusable`, as in `Aa,Bb`. |
 
 A file or standard input has to have its volumes all on one line, or one on each line. Otherwise it's refused, and the message names the first line with several. `500x30` is one volume. `1 500` alone in a file is two days, so write no separators in a number. Blank lines are skipped, so a day with no codes needs a `0`.
 
@@ -118,7 +118,7 @@ A "length" here is your template, made longer or shorter as described above. Not
 - It says "within" if your template meets the budget that you wrote on every day, and "over" if it doesn't, unless it says that the job is too large or that the bounds can't tell.
 - The template that it recommends meets the budget on every day, and is called the shortest only if no shorter length does. It has all of your fixed characters, and the chances under it are its own. If you copy it back with the same `--alphabet`, it's read as the same template.
 - If it says that no length is within the budget, none is.
-- If your template can draw a character that your alphabet lacks, or any ASCII punctuation, a note lists it, even if no length will do or a part of the report is too large.
+- If your template can draw a character that your alphabet lacks, any ASCII punctuation or any character outside ASCII, a note lists it, even if no length will do or a part of the report is too large.
 - The same goes for both cases of an ASCII letter, if `*` can draw them and your groups don't link them.
 - Wherever there's a verdict or a shortest length without `--bounds`, there's the same one with it. The proof supposes that both runs have the same limit on work, as they do.
 

@@ -460,10 +460,10 @@ test "a link may be an undrawn letter, or any character that's drawn" with scena
       stdout: direct + "\nNote: these are listed as confusable, but are never drawn: O\n",
     }
 
-    // The alphabet's note lists only ASCII punctuation.
+    // The note on punctuation lists only ASCII, and leaves the rest to another.
     merged = without_cases_note(run_command("'****' 50 -l 1 -b 1% -a A-Za -c BDMNa"))
     expect run_command("'****' 50 -l 1 -b 1% -a A-Z– -c B–D,M–N")
-      == CommandResult { stdout: merged }
+      == CommandResult { stdout: merged + non_ascii_note("–") }
     expect run_command("'****' 50 -l 1 -b 1% -a A-Z/ -c B/D,M/N") == CommandResult {
       stdout: merged + "\nNote: this punctuation is drawn as part of the alphabet: /\n",
     }

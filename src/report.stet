@@ -298,6 +298,9 @@ pub fn notes(request: Request) -> List<Text> {
   marks = drawn.keys().filter(is_punctuation).sorted()
   if not marks.is_empty() { lines.push(listing(punctuation_lead, marks)) }
 
+  non_ascii = drawn.keys().filter(char => char > '\u{7f}').sorted()
+  if not non_ascii.is_empty() { lines.push(listing(non_ascii_lead, non_ascii)) }
+
   letters = letters_with_two_sounds(given, confusables)
   if not letters.is_empty() { lines.push(case_listing(letters)) }
 

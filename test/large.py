@@ -85,6 +85,7 @@ options = ["-a", letters, "-c", ",".join(groups), "--fractions"]
 report = run_bounds(0, "*" * 100, *most, "-b", f"{mean}", *options)
 assert "Your template is within" in report and f", at most {mean}\n" in report
 assert "That's also the shortest length" in report
+assert report.endswith(f" drawn as part of the alphabet: {' '.join(letters)}\n")
 
 # A hair less leaves both parts open, and they're refused as quickly.
 report = run_bounds(3, "*" * 100, *most, "-b", f"{mean - mean**3}", *options)

@@ -112,6 +112,7 @@ def alphabet_notes(template, alphabet, groups):
     outside = [char for char in drawn if char not in alphabet]
     starred = alphabet * ("*" in template)
     marks = [char for char in string.punctuation if char in starred]
+    non_ascii = sorted(char for char in starred if not char.isascii())
     sound = sounds(starred, groups)
     cases = [
         capital + small
@@ -121,6 +122,7 @@ def alphabet_notes(template, alphabet, groups):
     notes = [
         ("--alphabet only sets *, so your template can still draw", " ".join(outside)),
         ("this punctuation is drawn as part of the alphabet", " ".join(marks)),
+        ("these characters outside ASCII are drawn as part of the alphabet", " ".join(non_ascii)),
         ("these count as different sounds, unless you list them as confusable", ",".join(cases)),
     ]
     return [f"\n\nNote: {lead}: {listed}" for lead, listed in notes if listed]
@@ -128,7 +130,7 @@ def alphabet_notes(template, alphabet, groups):
 
 def check_case(rng, use_bounds, places):
     alphabet = "".join(rng.sample("0159OIBD", rng.randint(3, 5)))
-    alphabet += "".join(rng.sample("oibd", rng.randint(0, 3)))
+    alphabet += "".join(rng.sample("oibd”Éé", rng.randint(0, 3)))
     alphabet += "".join(rng.sample(MARKS, rng.randint(0, 2))) + rng.choice(["", "", "-"])
     groups = rng.sample(["0O", "1I", "59", "BD", "OQ", "QB", "I7L"], rng.randint(0, 4))
     groups += rng.sample(["oO", "Li", "bd", "dD"], rng.randint(0, 2))
