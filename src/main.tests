@@ -470,6 +470,57 @@ test "a link may be an undrawn letter, or any character that's drawn" with scena
   })
 }
 
+fn refused_after_groups(digits: Str) -> CommandResult {
+  refused(
+    2,
+    "\"{digits}\" comes straight after the confusable groups, so it could be a group or a volume: "
+      + "put commas between groups, or put volumes before --confusable",
+  )
+}
+
+test "digits straight after the groups are refused, and aren't taken for a volume" with scenarios {
+  with_tool(() => {
+    for option in ["-c 0O", "-c0O", "--confusable 0O", "--confusable=0O", "-c 38", "-c MN -c 0O,"] {
+      expect run_command("'*****' 900 -l 1 -b 1% {option} 59") == refused_after_groups("59")
+    }
+
+    // That's the complaint, even if the digits would be the template or too large a volume.
+    expect run_command("-c 0O 59 '*****' 900 -l 1 -b 1%") == refused_after_groups("59")
+    expect run_command("'*****' -f days.txt -l 1 -b 1% -c 0O 59") == refused_after_groups("59")
+    expect run_command("'*****' -l 1 -b 1% -c 0O 01234567890123")
+      == refused_after_groups("01234567890123")
+  })
+}
+
+const two_groups_report = """
+  Riskiest day: day 3, with 6 live codes
+  Risk budget:  exactly 1% (1 in 100)
+
+  Your template is within the budget.
+    Template:         \\*??#
+    Length:           4 characters, 3 random
+    Possible codes:   6,760
+    Distinguishable:  5,625
+    Collision chance: about 0.3084% (1 in 324)
+    Retry chance:     about 0.1029% (1 in 972)
+
+  That's also the shortest length within the budget.
+
+  """
+
+test "quoted groups may have spaces or tabs, and a volume that's no group may follow them"
+    with scenarios {
+  with_tool(() => {
+    for rest in ["'MN 59' 2x3", "'MN\t59' 2 2 2", "MN,59 -- 02 2 2"] {
+      expect run_command(`'\*??#' -l 3 -b 1% -a 0-9A-Za-zé -c ` + rest)
+        == CommandResult { stdout: two_groups_report }
+    }
+
+    // After --, a template that begins with -c isn't the option.
+    expect run_command("-l 1 -b 1% -- '-c####' 10").stdout.contains("Template:         -c####\n")
+  })
+}
+
 test "an invisible character or a separate accent is refused, and isn't counted" with scenarios {
   with_tool(() => {
     for (arguments, code) in [("-a AB\u{200b}", "200B"), ("-a AE\u{301}", "0301")] {
