@@ -521,6 +521,68 @@ test "quoted groups may have spaces or tabs, and a volume that's no group may fo
   })
 }
 
+table Spelling | text: Str {
+  short        | "-c "
+  short_joined | "-c"
+  long         | "--confusable "
+  long_joined  | "--confusable="
+}
+
+table Groups | text: Str {
+  mixed      | "0O"
+  digits     | "38"
+  spaced     | "1I 59"
+  unfinished | "47,"
+}
+
+table Operand | text: Str | could_be_group: Bool {
+  one_digit   | "7"       | false
+  two_digits  | "59"      | true
+  padded      | "012"     | true
+  repeated    | "10x2"    | false
+  two_days    | "10 20"   | false
+}
+
+type Argument = groups(Spelling, Groups) | operand(Operand) | flag
+type Arguments = List<Argument> where it.size <= 5
+
+fn Argument.typed(self) -> Text {
+  match self {
+    :groups(spelling, groups) => "{spelling.text}'{groups.text}'"
+    :operand(operand) => "'{operand.text}'"
+    :flag => "--fractions"
+  }
+}
+
+test "what could be a group is never taken for a volume, and any other order gets one report" (
+  first: Arguments,
+  second: Arguments,
+) with scenarios {
+  // An option whose own value is digits stands between the two runs.
+  typed =
+    [first, second].map(run => run.map(argument => argument.typed()).join(" ")).join(" -l 10 ")
+  var daily = "", confusable = "", strays = List<Str>()
+  for run in [first, second] {
+    for at, argument in run {
+      if argument is :groups(_, groups) { confusable.add(",{groups.text}") }
+      if argument is :operand(operand) {
+        daily.add(" {operand.text}")
+        if operand.could_be_group and at > 0 and run[at - 1] is :groups(_, _) {
+          strays.push(operand.text)
+        }
+      }
+    }
+  }
+
+  job = "'*#' -b 100% --fractions"
+  with_tool(() => {
+    expect run_command("{job} {typed}") == match strays.first() {
+      some(digits) => refused_after_groups(digits)
+      none => run_command("{job} {daily} -l 10 -c '{confusable}'")
+    }
+  })
+}
+
 test "an invisible character or a separate accent is refused, and isn't counted" with scenarios {
   with_tool(() => {
     for (arguments, code) in [("-a AB\u{200b}", "200B"), ("-a AE\u{301}", "0301")] {
