@@ -31,7 +31,7 @@ Build it with `stet release -o out/code-budget`, and then:
 | Volumes | The codes issued on each day, from day 1. `500x30` is 500 a day for 30 days. `--volumes-file FILE` reads them from a file, or `-` from standard input. |
 | `--lifetime` | The days that a code is live, including the day that it's issued. |
 | `--budget` | The highest collision chance to allow on any one day, as in `0.1%` or `1/1000`. The chance of a collision on some day of a long period is higher. |
-| `--confusable` | Groups of characters that sound alike, each written out in full, with no ranges. Put commas or spaces between groups. Groups that share a character are merged. A group may hold only ASCII letters, ASCII digits and characters that your template can draw, so `B/D` and `B-E` are usually refused. |
+| `--confusable` | Groups of characters that sound alike, each written out in full, with no ranges. Put commas between groups, or spaces or tabs inside quotes, as in `'0O 59'`. An argument of two or more digits and nothing else is refused if it comes straight after the groups, as in `-c 0O 59`, so put such volumes before the option. Groups that share a character are merged. A group may hold only ASCII letters, ASCII digits and characters that your template can draw, so `B/D` and `B-E` are usually refused. |
 | `--alphabet` | What `*` is drawn from, as in `2-9A-HJ-NP-Z`. The default is `0-9A-Z`. Write no commas, spaces or square brackets. Any other character stands for itself, and notes list any punctuation that's drawn, and any character outside ASCII, such as a pasted curly quote. The alphabet doesn't change `#` or `?`, and a note lists whatever those can draw that it lacks. Capital and small letters are different sounds, unless your groups link them. If `*` draws both cases of an ASCII letter as different sounds, a note lists them ready for `--confusable`, as in `Aa,Bb`. |
 
 A file or standard input has to have its volumes all on one line, or one on each line. Otherwise it's refused, and the message names the first line with several. `500x30` is one volume. `1 500` alone in a file is two days, so write no separators in a number. Blank lines are skipped, so a day with no codes needs a `0`.
@@ -138,7 +138,7 @@ A "length" here is your template, made longer or shorter as described above. Not
 **Checked on every call:** that each chance lies between 0 and 1, and that what `--fractions` cancels really divides both halves. Given that check, the fraction is proved to equal the chance. That it's in lowest terms is only tested.
 
 **Only tested:**
-- Reading the options and the volumes, refusing a file with columns, splitting `--confusable` at commas and spaces, which characters `#`, `?` and `--alphabet` stand for, which are punctuation or ASCII letters and digits, and which input is a mistake.
+- Reading the options and the volumes, refusing a file with columns or digits straight after the groups, splitting `--confusable` at commas and spaces, which characters `#`, `?` and `--alphabet` stand for, which are punctuation or ASCII letters and digits, and which input is a mistake.
 - That the bounds are those of the formulas above, and no looser. That the search by bounds is never refused within 100 random characters, that it stops at the first length that's surely within, and that it only turns to exact work after an open length. How long bounds take is only checked by test/large.py.
 - That `--decimals` leaves the rest of the report word for word as it was, and that `--decimals 0` writes no point.
 - Where the fixed characters stand among the random ones in a recommended template.

@@ -58,6 +58,29 @@ fn too_large(reason: Str) -> Refusal {
   Refusal { outcome: :too_large, message: "too large for exact work: {reason}" }
 }
 
+// Without quotes, the 59 of `-c 0O 59` would pass for a volume. Options doesn't keep the order of
+// the arguments, so this reads them again. It relies on cli to refuse a separate value that looks
+// like an option, and on there being no one-letter flag that could come first, as in -xc.
+fn check_after_groups(arguments: [system.Setting]) {
+  for at, argument in arguments {
+    if argument == "--" { return }
+    width = if argument == "-c" or argument == "--confusable" {
+      2
+    } else if argument.starts_with("-c") or argument.starts_with("--confusable=") {
+      1
+    } else {
+      continue
+    }
+
+    if arguments.get(at + width) is some(next) and next.size >= 2 and volumes.is_number(next) {
+      fail bad_input(
+        "\"{next}\" comes straight after the confusable groups, so it could be a group or a volume: "
+          + "put commas between groups, or put volumes before --confusable"
+      )
+    }
+  }
+}
+
 // This leaves room for a line of 100 bytes on each day.
 const max_file_bytes = 100 * volumes.max_days
 
@@ -174,7 +197,10 @@ fn main() -> u8 {
   }
 
   options = cli.read<Options>("code-budget", reject_repeats: true) catch e { return cli.report(e) }
-  outcome = answer(read_request(options), read_notation(options)) catch refusal {
+  outcome = {
+    check_after_groups(Env.args())
+    answer(read_request(options), read_notation(options))
+  } catch refusal {
     return io.report(
       refusal.outcome.exit_code,
       "code-budget: {system.unquoted_line(refusal.message)}",

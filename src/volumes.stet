@@ -54,7 +54,7 @@ pub fn first_line_with_columns(text: Str) -> Int? {
   none
 }
 
-fn is_number(text: Str) -> Bool {
+pub fn is_number(text: Str) -> Bool {
   not text.is_empty() and text.bytes.all(byte => byte.is_digit())
 }
 
