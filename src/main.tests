@@ -109,9 +109,39 @@ test "--fractions writes the odds in full" with scenarios {
 test "it notes volumes that cover less than a lifetime" with scenarios {
   with_tool(() => {
     expect run_command("'###' 5x2 -l 3 -b 1%").stdout.ends_with(
-      "\n\nNote: codes are live for 3 days, but the volumes cover only 2. No codes are counted before or after that.\n"
+      "\n\nNote: codes are live for 3 days, but the volumes cover only 2. If codes are issued on other days too, the risk may be far higher. Each volume is one day's: 500x30 is 500 a day for 30 days.\n"
     )
     expect not run_command("'###' 5x3 -l 3 -b 1%").stdout.contains("Note")
+  })
+}
+
+const one_day_report = """
+  Riskiest day: day 1, with 500 live codes
+  Risk budget:  exactly 1% (1 in 100)
+
+  Your template is within the budget.
+    Template:         ******
+    Length:           6 characters, 6 random
+    Possible codes:   2,176,782,336
+    Distinguishable:  2,176,782,336
+    Collision chance: about 0.005731% (1 in 17,450)
+    Retry chance:     about 0.00002292% (1 in 4,362,289)
+
+  This is the shortest length within the budget.
+    Template:         *****
+    Length:           5 characters, 5 random
+    Possible codes:   60,466,176
+    Distinguishable:  60,466,176
+    Collision chance: about 0.2061% (1 in 485)
+    Retry chance:     about 0.0008253% (1 in 121,175)
+
+  Note: codes are live for 90 days, but the volumes cover only 1. If codes are issued on other days too, the risk may be far higher. Each volume is one day's: 500x30 is 500 a day for 30 days.
+
+  """
+
+test "one volume for a long lifetime gets a warning that the risk may be higher" with scenarios {
+  with_tool(() => {
+    expect run_command("'******' 500 -l 90 -b 1%") == CommandResult { stdout: one_day_report }
   })
 }
 
@@ -234,7 +264,7 @@ const noted_report = """
 
 const every_note = """
 
-  Note: codes are live for 3 days, but the volumes cover only 2. No codes are counted before or after that.
+  Note: codes are live for 3 days, but the volumes cover only 2. If codes are issued on other days too, the risk may be far higher. Each volume is one day's: 500x30 is 500 a day for 30 days.
 
   Note: these are listed as confusable, but are never drawn: l
 
@@ -696,7 +726,7 @@ const busiest_report = """
     Collision chance: at least 0.02734%, at most 0.02736%
     Retry chance:     at most 0.00000000000000005471%
 
-  Note: codes are live for 1,001 days, but the volumes cover only 1,000. No codes are counted before or after that.
+  Note: codes are live for 1,001 days, but the volumes cover only 1,000. If codes are issued on other days too, the risk may be far higher. Each volume is one day's: 500x30 is 500 a day for 30 days.
 
   """
 
