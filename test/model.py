@@ -106,6 +106,16 @@ def check_chance(shown, exact, places):
         assert shown.partition("%")[2] == (one_in if exact <= Fraction(1, 10) else "")
 
 
+def volume_notes(volumes, lifetime):
+    """Returns the warning for a job whose codes outlive all the days that it gives."""
+    warning = (
+        f"Note: codes are live for {lifetime} days, but the volumes cover only {len(volumes)}. "
+        "If codes are issued on other days too, the risk may be far higher. "
+        "Each volume is one day's: 500x30 is 500 a day for 30 days."
+    )
+    return [warning] * (len(volumes) < lifetime)
+
+
 def alphabet_notes(template, alphabet, groups):
     """Returns the notes about the alphabet, which end the report."""
     drawn = string.digits * ("#" in template) + string.ascii_uppercase * ("?" in template)
@@ -164,6 +174,7 @@ def check_case(rng, use_bounds, places):
     riskiest = min(day for day in live if live[day] == most)
     assert report.startswith(f"Riskiest day: day {riskiest}, with {most} live code")
 
+    assert re.findall("Note: codes are live.*", report) == volume_notes(volumes, lifetime), report
     notes = alphabet_notes(given, alphabet, groups)
     assert report.endswith("".join(notes) + "\n")
     assert report.count("alphabet") + report.count("different sounds") == len(notes)
