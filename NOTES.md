@@ -20,7 +20,7 @@
 
 ## Other rules
 - The riskiest day is the first one with the most live codes, even if a collision is already certain on an earlier day.
-- No codes are live before day 1, and none are issued after the last volume. The report has a note if the volumes cover less than a lifetime.
+- No codes are live before day 1, and none are issued after the last volume. If the volumes cover less than a lifetime, a note warns that the risk may be far higher.
 - In a file or standard input, a line ends at LF, CRLF or CR, and blank lines count in line numbers. Any word counts as a column, even a heading or a date. The refusal of columns comes before any complaint about one volume, or about too many codes or days. Volumes on the command line may have any line breaks.
 - The budget is for each day, and not for the whole period. A chance that equals it is within it, so every template is within a budget of 100%, with or without `--bounds`.
 - Only `--confusable` can be given more than once. Any other option that's repeated is refused.

@@ -28,7 +28,7 @@ Build it with `stet release -o out/code-budget`, and then:
 | | |
 |-|-|
 | Template | `#` is a random digit, `?` a random capital and `*` a random character from the alphabet. Anything else is fixed, as are `\#`, `\?`, `\*` and `\\`. Quote it for the shell. |
-| Volumes | The codes issued on each day, from day 1. `500x30` is 500 a day for 30 days. `--volumes-file FILE` reads them from a file, or `-` from standard input. |
+| Volumes | The codes issued on each day, from day 1. `500` is one day's, and `500x30` is 500 a day for 30 days. `--volumes-file FILE` reads them from a file, or `-` from standard input. |
 | `--lifetime` | The days that a code is live, including the day that it's issued. |
 | `--budget` | The highest collision chance to allow on any one day, as in `0.1%` or `1/1000`. The chance of a collision on some day of a long period is higher. |
 | `--confusable` | Groups of characters that sound alike, each written out in full, with no ranges. Put commas between groups, or spaces or tabs inside quotes, as in `'0O 59'`. An argument of two or more digits and nothing else is refused if it comes straight after the groups, as in `-c 0O 59`, so put such volumes before the option. Groups that share a character are merged. A group may hold only ASCII letters, ASCII digits and characters that your template can draw, so `B/D` and `B-E` are usually refused. |

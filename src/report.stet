@@ -283,7 +283,8 @@ pub fn notes(request: Request) -> List<Text> {
   if daily.size < lifetime {
     lines.push(
       "Note: codes are live for {lifetime.with_commas()} days, but the volumes cover only "
-        + "{daily.size.with_commas()}. No codes are counted before or after that."
+        + "{daily.size.with_commas()}. If codes are issued on other days too, the risk may be far "
+        + "higher. Each volume is one day's: 500x30 is 500 a day for 30 days."
     )
   }
 
