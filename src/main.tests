@@ -262,7 +262,7 @@ const noted_report = """
 
   """
 
-const every_note = """
+const four_notes = """
 
   Note: codes are live for 3 days, but the volumes cover only 2. If codes are issued on other days too, the risk may be far higher. Each volume is one day's: 500x30 is 500 a day for 30 days.
 
@@ -278,10 +278,54 @@ test "the notes come in order, even if there's no length or the job is too large
   with_tool(() => {
     options = "-l 3 -a 2-9A-HJ-NP-Z_- -c _-,Ll"
     expect run_command("'?#**' 5 5 -b 0% {options}")
-      == CommandResult { exit_code: 1, stdout: noted_report + every_note }
+      == CommandResult { exit_code: 1, stdout: noted_report + four_notes }
 
     large = run_command("'?#**' 5000000 5000000 -b 1% {options}")
-    expect large.exit_code == 3 and large.stdout.ends_with("to work out exactly.\n{every_note}")
+    expect large.exit_code == 3 and large.stdout.ends_with("to work out exactly.\n{four_notes}")
+  })
+}
+
+const all_notes_report = """
+  Riskiest day: day 1, with 5 live codes
+  Risk budget:  exactly 0 (impossible)
+
+  Your template is over the budget.
+    Template:         #**
+    Length:           3 characters, 3 random
+    Possible codes:   1,000
+    Distinguishable:  810
+    Collision chance: about 1.432% (1 in 70)
+    Retry chance:     about 0.5754% (1 in 174)
+
+  No length is within a budget of 0, since two codes may always be the same.
+
+  """
+
+const six_notes = """
+
+  Note: codes are live for 3 days, but the volumes cover only 1. If codes are issued on other days too, the risk may be far higher. Each volume is one day's: 500x30 is 500 a day for 30 days.
+
+  Note: these are listed as confusable, but are never drawn: M N
+
+  Note: --alphabet only sets *, so your template can still draw: 0 1 2 3 4 5 6 7 8 9
+
+  Note: this punctuation is drawn as part of the alphabet: /
+
+  Note: these characters outside ASCII are drawn as part of the alphabet: é “ ”
+
+  Note: these count as different sounds, unless you list them as confusable: Aa,Cc
+
+  """
+
+test "the notes on characters outside ASCII and on cases come last, however the job ends"
+    with scenarios {
+  with_tool(() => {
+    options = "-l 3 -a ”a-c/A-Cé“ -c Bb,MN"
+    expect run_command("'#**' 5 -b 0% {options}")
+      == CommandResult { exit_code: 1, stdout: all_notes_report + six_notes }
+
+    large = run_command("'#**' 5000000 -b 1% {options}")
+    expect large.exit_code == 3 and large.stdout.ends_with("to work out exactly.\n{six_notes}")
   })
 }
 
@@ -635,6 +679,14 @@ test "an option that takes one value is refused if it's repeated" with scenarios
       expect run_command("'***' {arguments}", input: "1")
         == refused(2, "{name} was given twice (see --help)")
     }
+  })
+}
+
+test "--bounds and --fractions may be repeated" with scenarios {
+  with_tool(() => {
+    once = run_command("'###' 5 -l 1 -b 2% --bounds --fractions")
+    expect once.exit_code == 0
+    expect run_command("'###' 5 -l 1 -b 2% --bounds --fractions --bounds --fractions") == once
   })
 }
 
