@@ -1,7 +1,7 @@
 # Notes
 
 ## Open questions about the spec
-- **With `--decimals`, may a chance be rounded to 0% or 100%?** The ticket asks for the nearest bare percentage, and writes an impossible chance as `0.00%` and a certain one as `100.00%`. Rounding any other chance to those would break rule 4, which the ticket doesn't name. So just those chances are written as `under 0.01%` or `over 99.99%`, with N places. That goes for the retry chance too, since a retry is a collision of the day's last code. If the register needs a bare number there, rule 4 has to allow it.
+None.
 
 ## Rules that must always hold
 1. Without `--bounds`, the chance that I'm told is the exact one, and not an estimate. With it, the exact chance always lies within the bounds that I'm shown, and a bound is never passed off as the exact chance.
@@ -23,7 +23,7 @@
 - No codes are live before day 1, and none are issued after the last volume. If the volumes cover less than a lifetime, a note warns that the risk may be far higher.
 - In a file or standard input, a line ends at LF, CRLF or CR, and blank lines count in line numbers. Any word counts as a column, even a heading or a date. The refusal of columns comes before any complaint about one volume, or about too many codes or days. Volumes on the command line may have any line breaks.
 - The budget is for each day, and not for the whole period. A chance that equals it is within it, so every template is within a budget of 100%, with or without `--bounds`.
-- Only `--confusable` can be given more than once. Any other option that's repeated is refused.
+- Only `--confusable`, `--bounds` and `--fractions` can be given more than once. Any other option that's repeated is refused.
 - A budget without a `%` or a `/` is refused, since 0.5 could be a half or half a percent.
 - A template grows by repeating its last random character, and shrinks by dropping random characters from the end. Other shapes aren't tried, even shorter ones.
 - A recommended template keeps every fixed character, and has at least one random one. A template with no random character is refused.
@@ -32,10 +32,11 @@
 - Digits straight after the groups are refused however the option is written, and before any complaint about the template, the alphabet, the groups or the volumes. One digit, `500x30`, a quoted `'59 38'` and digits after `--` are still volumes there.
 - A confusable group may hold only ASCII letters, ASCII digits and characters that the template can draw. The refusal names the first other one, by its code point if it can't be seen alone, and advises commas. It comes after any complaint about the alphabet or the template.
 - Confusion is followed through an ASCII letter or digit even if it's never drawn, so `0O,OQ` merges 0 and Q in an alphabet with no O.
-- A confusable group of one character is refused. So is an alphabet that repeats a character, has a space, a comma or a square bracket, or has a range that isn't within 0-9, A-Z or a-z. Control characters are refused everywhere.
-- In an alphabet or a confusable group, each character has to be one visible Unicode code point. A zero-width space, an accent that's written apart from its letter and a flag are refused. A template's fixed text may have them, and its length counts each code point.
+- A confusable group of one character is refused. So is an alphabet that repeats a character, has a space, a comma or a square bracket, or has a range that isn't within 0-9, A-Z or a-z. Control characters are refused everywhere, except for white space such as a tab between groups or volumes.
+- In an alphabet or a confusable group, each character has to be one visible Unicode code point. A zero-width space, an accent that's written apart from its letter and a flag are refused. The blank Braille character U+2800 counts as visible. A template's fixed text may have them, and its length counts each code point.
 - The retry chance is that of the day's last code, given that the others all sound different. With no live codes it's 0, and when they outnumber the distinguishable ones it's 1.
 - Without `--decimals`, an exact percentage is rounded to four significant digits, or five if it rounds up to a power of ten, and says "exactly" only if nothing was rounded. A chance of up to 10% is also given as "1 in N", with N rounded.
+- With `--decimals`, rule 4 outranks a bare number, for the retry chance too. The owner has settled that `under 0.01%` and `over 99.99%` stay.
 - A bound's percentage has four significant digits, or N places with `--decimals N`. It has trailing zeros and no "1 in N". Lower bounds round down, even to "at least 0.00%", and upper ones up. One that would then be "at most" 100% or more is "under 100%", or with two places "under 100.00%", and with `--fractions` one of 1 or more is "under 1". Bounds are compared with the budget before they're rounded.
 - With `--bounds`, both chances are written as exact if there are fewer than two live codes, or more than the distinguishable ones.
 - With `--bounds`, the verdict and the search are each worked out exactly only if the bounds leave that part open, and under the same limit as without it. If an open search is too large, the length that's shown is the shortest whose upper bound is within the budget, even if the template is shorter and was found to be within it by exact work.

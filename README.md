@@ -55,7 +55,7 @@ The work grows with the square of the live codes, and what would take more than 
 | Your template's odds, always, if it has up to 12 random characters | 150,000 | 15,000 |
 | The shortest length, always, if it has up to 12 random characters | 40,000 | 4,000 |
 
-The last two rows are for the default alphabet, or with no confusable characters, for any alphabet of up to 36.
+The first two rows are for the default alphabet. So are the last two, though with no confusable characters they hold for any alphabet of up to 36. Groups of many different sizes make far more work, and can get a long template refused even with few codes.
 
 It exits with 0 if it finds the shortest length, even when your own template is over the budget. It exits with 1 if no length is within the budget, 2 for a mistake in the input and 3 if any part of the job is too large for exact work.
 
@@ -119,7 +119,7 @@ A "length" here is your template, made longer or shorter as described above. Not
 - The template that it recommends meets the budget on every day, and is called the shortest only if no shorter length does. It has all of your fixed characters, and the chances under it are its own. If you copy it back with the same `--alphabet`, it's read as the same template.
 - If it says that no length is within the budget, none is.
 - If your template can draw a character that your alphabet lacks, any ASCII punctuation or any character outside ASCII, a note lists it, even if no length will do or a part of the report is too large.
-- The same goes for both cases of an ASCII letter, if `*` can draw them and your groups don't link them.
+- If `*` can draw both cases of an ASCII letter, and your groups don't link them, a note always lists both.
 - Wherever there's a verdict or a shortest length without `--bounds`, there's the same one with it. The proof supposes that both runs have the same limit on work, as they do.
 
 **How a chance is written:**
@@ -143,7 +143,7 @@ A "length" here is your template, made longer or shorter as described above. Not
 - That `--decimals` leaves the rest of the report word for word as it was, and that `--decimals 0` writes no point.
 - Where the fixed characters stand among the random ones in a recommended template.
 - Printing the riskiest day, the budget, the lengths, the counts of codes, "1 in N" and the numbers of the exit codes.
-- The other notes, the order of the notes and of what they list, and that they list nothing more.
+- The other notes, the order of the notes and of what they list, that they list nothing more, and that the note on cases is written as `--confusable` takes it.
 - The first two rows of the table, and that larger jobs are refused. The tests run those with a tenth of the codes and a hundredth of the limit, and slow/limits.sh runs them at full size. How long a job takes is only checked there, and its memory in slow/memory.py.
 
 The tests also compare the built program with a separate model that lists every code.
