@@ -259,7 +259,6 @@ pub fn Confusables.merge(self, alphabet: Alphabet) -> Weights {
 pub fn Confusables.splits_cases(self, char: Char) -> Bool {
   claim result == (char is 'A'..='Z' and not @confuses(char, char.lower_ascii()))
 
-  proof confused_means_one_sound(self, char, char.lower_ascii())
   char is 'A'..='Z' and @sound_of(char) != @sound_of(char.lower_ascii())
 }
 
