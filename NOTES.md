@@ -29,11 +29,11 @@ None.
 - A recommended template keeps every fixed character, and has at least one random one. A template with no random character is refused.
 - The report has a note for confusable characters that are never drawn.
 - The note on cases looks only at the alphabet, so `?*` with `-a a-z` has none. It lists the letters alphabetically, and comes last. Just before it comes the note on characters outside ASCII, which lists them by code point, letters included.
-- Digits straight after the groups are refused however the option is written, and before any complaint about the template, the alphabet, the groups or the volumes. One digit, `500x30`, a quoted `'59 38'` and digits after `--` are still volumes there.
+- Two or more digits straight after the groups are refused however the option is written, and before any complaint about the template, the alphabet, the groups or the volumes. One digit, `500x30`, a quoted `'59 38'` and digits after `--` are still volumes there.
 - A confusable group may hold only ASCII letters, ASCII digits and characters that the template can draw. The refusal names the first other one, by its code point if it can't be seen alone, and advises commas. It comes after any complaint about the alphabet or the template.
 - Confusion is followed through an ASCII letter or digit even if it's never drawn, so `0O,OQ` merges 0 and Q in an alphabet with no O.
 - A confusable group of one character is refused. So is an alphabet that repeats a character, has a space, a comma or a square bracket, or has a range that isn't within 0-9, A-Z or a-z. Control characters are refused everywhere, except for white space such as a tab between groups or volumes.
-- In an alphabet or a confusable group, each character has to be one visible Unicode code point. A zero-width space, an accent that's written apart from its letter and a flag are refused. The blank Braille character U+2800 counts as visible. A template's fixed text may have them, and its length counts each code point.
+- In an alphabet or a confusable group, each character has to be one visible Unicode code point. A zero-width space, an accent that's written apart from its letter and a flag are refused. A template's fixed text may have them, and its length counts each code point. The blank Braille character U+2800 counts as visible.
 - The retry chance is that of the day's last code, given that the others all sound different. With no live codes it's 0, and when they outnumber the distinguishable ones it's 1.
 - Without `--decimals`, an exact percentage is rounded to four significant digits, or five if it rounds up to a power of ten, and says "exactly" only if nothing was rounded. A chance of up to 10% is also given as "1 in N", with N rounded.
 - With `--decimals`, rule 4 outranks a bare number, for the retry chance too. The owner has settled that `under 0.01%` and `over 99.99%` stay.
