@@ -63,6 +63,36 @@ test "a template that's just right isn't shown twice" with scenarios {
   })
 }
 
+const shortened_report = """
+  Riskiest day: day 1, with 2 live codes
+  Risk budget:  exactly 0.1% (1 in 1,000)
+
+  Your template is within the budget.
+    Template:         \\#-##-##/7
+    Length:           9 characters, 4 random
+    Possible codes:   10,000
+    Distinguishable:  10,000
+    Collision chance: 1/10000
+    Retry chance:     1/10000
+
+  This is the shortest length within the budget.
+    Template:         \\#-##-#/7
+    Length:           8 characters, 3 random
+    Possible codes:   1,000
+    Distinguishable:  1,000
+    Collision chance: 1/1000
+    Retry chance:     1/1000
+
+  """
+
+test "a template that's longer than it needs to be is shortened around its fixed characters"
+    with scenarios {
+  with_tool(() => {
+    expect run_command(`'\#-##-##/7' 2 -l 1 -b 1/1000 --fractions`)
+      == CommandResult { stdout: shortened_report }
+  })
+}
+
 test "a recommended template that's copied back is just right, with the same odds" with scenarios {
   with_tool(() => {
     arguments = "40x3 -l 2 -b 1% -c 0O,1I,59"
@@ -96,6 +126,34 @@ test "the chance is exactly one once live codes outnumber the distinguishable on
       .contains("Collision chance: exactly 1 (certain)")
     expect run_command("'A#' 5 4 -l 2 -b 1% -c 59").stdout
       .contains("Collision chance: about 99.93%")
+  })
+}
+
+const nearly_certain_report = """
+  Riskiest day: day 1, with 50 live codes
+  Risk budget:  exactly 50%
+
+  Your template is over the budget.
+    Template:         ##
+    Length:           2 characters, 2 random
+    Possible codes:   100
+    Distinguishable:  100
+    Collision chance: over 99.99%, but not certain
+    Retry chance:     exactly 49%
+
+  This is the shortest length within the budget.
+    Template:         ####
+    Length:           4 characters, 4 random
+    Possible codes:   10,000
+    Distinguishable:  10,000
+    Collision chance: about 11.55%
+    Retry chance:     exactly 0.49% (1 in 204)
+
+  """
+
+test "a collision that's nearly certain isn't shown as certain" with scenarios {
+  with_tool(() => {
+    expect run_command("'##' 50 -l 1 -b 50%") == CommandResult { stdout: nearly_certain_report }
   })
 }
 
@@ -338,6 +396,36 @@ test "volumes can come from a file or from standard input" with scenarios {
   })
 }
 
+const blank_line_report = """
+  Riskiest day: day 4, with 6 live codes
+  Risk budget:  exactly 0.2% (1 in 500)
+
+  Your template is over the budget.
+    Template:         R-??#
+    Length:           5 characters, 3 random
+    Possible codes:   6,760
+    Distinguishable:  5,625
+    Collision chance: about 0.3084% (1 in 324)
+    Retry chance:     about 0.1029% (1 in 972)
+
+  This is the shortest length within the budget.
+    Template:         R-??##
+    Length:           6 characters, 4 random
+    Possible codes:   67,600
+    Distinguishable:  50,625
+    Collision chance: about 0.03705% (1 in 2,699)
+    Retry chance:     about 0.01235% (1 in 8,096)
+
+  """
+
+test "a 0 in a file is a day, and a blank line isn't" with scenarios {
+  with_tool(() => {
+    write_file("gaps.txt", "\u{feff}4\r\n0\r\n3x2\r\n\r\n1\r\n5\r\n")
+    expect run_command("'R-??#' -f gaps.txt -l 2 -b 1/500 -c MN -c 59")
+      == CommandResult { stdout: blank_line_report }
+  })
+}
+
 fn refused_line(number: Int) -> CommandResult {
   refused(2, "line {number} has several entries: write one volume on each line, and nothing else")
 }
@@ -442,15 +530,30 @@ test "a sheet gets the report of its volumes just if it has one row or one colum
   })
 }
 
+const single_sound_report = """
+  Riskiest day: day 1, with 2 live codes
+  Risk budget:  exactly 1% (1 in 100)
+
+  Your template is over the budget.
+    Template:         #*
+    Length:           2 characters, 2 random
+    Possible codes:   20
+    Distinguishable:  10
+    Collision chance: exactly 10% (1 in 10)
+    Retry chance:     exactly 10% (1 in 10)
+
+  No length is within the budget, since the last random character has only one sound.
+
+  Note: --alphabet only sets *, so your template can still draw: 0 1 2 3 4 5 6 7 8 9
+
+  """
+
 test "it exits with 1 if no length is within the budget" with scenarios {
   with_tool(() => {
     zero = run_command("'##' 2 -l 1 -b 0%")
     expect zero.exit_code == 1 and zero.stdout.ends_with("two codes may always be the same.\n")
-    alike = run_command("'#*' 2 -l 1 -b 1% -a MN -c MN")
-    expect alike.exit_code == 1
-      and alike.stdout.ends_with(
-        "has only one sound.\n\nNote: --alphabet only sets *, so your template can still draw: 0 1 2 3 4 5 6 7 8 9\n"
-      )
+    expect run_command("'#*' 2 -l 1 -b 1% -a MN -c MN")
+      == CommandResult { exit_code: 1, stdout: single_sound_report }
   })
 }
 
@@ -1098,8 +1201,32 @@ test "--decimals gives bounds the same places" with scenarios {
   })
 }
 
+const extreme_places_report = """
+  Riskiest day: day 1, with 50 live codes
+  Risk budget:  exactly 0.001% (1 in 100,000)
+
+  Your template is over the budget.
+    Template:         ##
+    Length:           2 characters, 2 random
+    Possible codes:   100
+    Distinguishable:  100
+    Collision chance: over 99.99%
+    Retry chance:     49.00%
+
+  This is the shortest length within the budget.
+    Template:         #########
+    Length:           9 characters, 9 random
+    Possible codes:   1,000,000,000
+    Distinguishable:  1,000,000,000
+    Collision chance: under 0.01%
+    Retry chance:     under 0.01%
+
+  """
+
 test "--decimals never shows a possible collision as impossible or certain" with scenarios {
   with_tool(() => {
+    expect run_command("'##' 50 -l 1 -b 0.001% --decimals 2")
+      == CommandResult { stdout: extreme_places_report }
     expect run_command("'######' 2 -l 1 -b 0% --decimals 2").stdout
       .contains("  Collision chance: under 0.01%\n  Retry chance:     under 0.01%\n")
     expect run_command("'###' 1000 -l 1 -b 100% --decimals 0").stdout
