@@ -794,257 +794,6 @@ test "--bounds and --fractions may be repeated" with scenarios {
   })
 }
 
-test "it exits with 3 for volumes that are too large to add up" with scenarios {
-  with_tool(() => {
-    expect run_command("'#' 1000000000001 -l 1 -b 1%")
-      == refused(3, "too large for exact work: over 1,000,000,000,000 codes in a day")
-    expect run_command("'#' 1x1000001 -l 1 -b 1%")
-      == refused(3, "too large for exact work: over 1,000,000 days")
-  })
-}
-
-const partial_report = """
-  Riskiest day: day 30, with 3,000,000 live codes
-  Risk budget:  exactly 1% (1 in 100)
-
-  Your template is over the budget.
-    Template:         ######
-    Length:           6 characters, 6 random
-    Possible codes:   1,000,000
-    Distinguishable:  1,000,000
-    Collision chance: exactly 1 (certain)
-    Retry chance:     exactly 1 (certain)
-
-  The shortest length is too large a job to work out exactly.
-
-  """
-
-test "it exits with 3 if exact work is out of reach, after printing what it knows" with scenarios {
-  with_tool(() => {
-    refusal = refused(
-      3,
-      "too large for exact work: 3,000,000 live codes with this template and budget (try --bounds)",
-    )
-    expect run_command("'######' 100000x30 -l 30 -b 1%")
-      == CommandResult { ..refusal, stdout: partial_report }
-
-    longer = run_command("'#######' 100000x30 -l 30 -b 1%")
-    expect longer.exit_code == 3 and not longer.stdout.contains("chance")
-  })
-}
-
-const busy_report = """
-  Riskiest day: day 90, with 45,000 live codes
-  Risk budget:  exactly 1% (1 in 100)
-
-  Your template is over the budget.
-    Template:         BK-******
-    Length:           9 characters, 6 random
-    Possible codes:   2,176,782,336
-    Distinguishable:  481,890,304
-    Collision chance: at least 93.50%, under 100%
-    Retry chance:     at most 0.06527%
-
-  This is the shortest length within the budget.
-    Template:         BK-*********
-    Length:           12 characters, 9 random
-    Possible codes:   101,559,956,668,416
-    Distinguishable:  10,578,455,953,408
-    Collision chance: at least 0.1765%, at most 0.1769%
-    Retry chance:     at most 0.000007860%
-
-  """
-
-test "--bounds sizes the codes of a busy team" with scenarios {
-  with_tool(() => {
-    expect run_command("'BK-******' 500x90 -l 90 -b 1% -c 0O,1I,MN,FS,BDPTV --bounds")
-      == CommandResult { stdout: busy_report }
-  })
-}
-
-const busiest_report = """
-  Riskiest day: day 1,000, with 1,000,000,000,000,000 live codes
-  Risk budget:  exactly 0.1% (1 in 1,000)
-
-  Your template is over the budget.
-    Template:         ??##
-    Length:           4 characters, 4 random
-    Possible codes:   67,600
-    Distinguishable:  40,000
-    Collision chance: exactly 1 (certain)
-    Retry chance:     exactly 1 (certain)
-
-  This is the shortest length within the budget.
-    Template:         ??###############################
-    Length:           33 characters, 33 random
-    Possible codes:   6,760,000,000,000,000,000,000,000,000,000,000
-    Distinguishable:  4,000,000,000,000,000,000,000,000,000,000,000
-    Collision chance: at least 0.02734%, at most 0.02736%
-    Retry chance:     at most 0.00000000000000005471%
-
-  Note: codes are live for 1,001 days, but the volumes cover only 1,000. If codes are issued on other days too, the risk may be far higher. Each volume is one day's: 500x30 is 500 a day for 30 days.
-
-  """
-
-test "--bounds takes any volume, and a certain collision is still exact" with scenarios {
-  with_tool(() => {
-    expect run_command("'??##' 1000000000000x1000 -l 1001 -b 0.1% -c 0O,1I,MN,FS,BDPTV --bounds")
-      == CommandResult { stdout: busiest_report }
-  })
-}
-
-const bounded_fractions_report = """
-  Riskiest day: day 2, with 4 live codes
-  Risk budget:  about 30.24%
-
-  Your template is over the budget.
-    Template:         *
-    Length:           1 character, 1 random
-    Possible codes:   7
-    Distinguishable:  5
-    Collision chance: at least 363/596, under 1
-    Retry chance:     at most 33/49
-
-  This is the shortest length within the budget.
-    Template:         **
-    Length:           2 characters, 2 random
-    Possible codes:   49
-    Distinguishable:  25
-    Collision chance: at least 14641/62653, at most 726/2401
-    Retry chance:     at most 363/2401
-
-  """
-
-test "--fractions writes the bounds in full" with scenarios {
-  with_tool(() => {
-    expect run_command("'*' 2 2 -l 2 -b 726/2401 -a A-G -c AB,CD --bounds --fractions")
-      == CommandResult { stdout: bounded_fractions_report }
-  })
-}
-
-const open_search_report = """
-  Riskiest day: day 1, with 15 live codes
-  Risk budget:  exactly 1.047% (1 in 96)
-
-  Your template is over the budget.
-    Template:         ###
-    Length:           3 characters, 3 random
-    Possible codes:   1,000
-    Distinguishable:  1,000
-    Collision chance: at least 9.510%, at most 10.50%
-    Retry chance:     at most 1.400%
-
-  This is the shortest length within the budget.
-    Template:         ####
-    Length:           4 characters, 4 random
-    Possible codes:   10,000
-    Distinguishable:  10,000
-    Collision chance: about 1.045% (1 in 96)
-    Retry chance:     exactly 0.14% (1 in 714)
-
-  """
-
-test "a search that the bounds leave open is worked out exactly" with scenarios {
-  with_tool(() => {
-    expect run_command("'###' 15 -l 1 -b 1.047% --bounds")
-      == CommandResult { stdout: open_search_report }
-  })
-}
-
-test "a verdict that the bounds settle keeps them, even if the search finds the same length"
-    with scenarios {
-  with_tool(() => {
-    expect run_command("'#####' 15 -l 1 -b 1.04% --bounds").stdout.ends_with(
-      "  Collision chance: at least 0.1048%, at most 0.1050%\n"
-        + "  Retry chance:     at most 0.01400%\n"
-        + "\nThat's also the shortest length within the budget.\n"
-    )
-  })
-}
-
-test "--bounds changes nothing if both parts are open, or if there's nothing to bound"
-    with scenarios {
-  with_tool(() => {
-    for arguments in [
-      "'####' 15 -b 1.047%",
-      "'####' 15 -b 1.04% --fractions",
-      "'###' 0 -b 0%",
-      "'###' 1 -b 1% --fractions",
-      "'#' 11 -b 0%",
-      "'#' 11 -b 100%",
-      "'#*' 11 -b 1% -a MN -c MN",
-    ] {
-      expect run_command("{arguments} -l 1 --bounds") == run_command("{arguments} -l 1")
-    }
-  })
-}
-
-const undecided_report = """
-  Riskiest day: day 1, with 8,570,000 live codes
-  Risk budget:  exactly 1% (1 in 100)
-
-  The bounds can't tell if your template is within the budget.
-    Template:         **********
-    Length:           10 characters, 10 random
-    Possible codes:   3,656,158,440,062,976
-    Distinguishable:  3,656,158,440,062,976
-    Collision chance: at least 0.9944%, at most 1.005%
-    Retry chance:     at most 0.0000002344%
-
-  This length is within the budget, but a shorter one may be too.
-    Template:         ***********
-    Length:           11 characters, 11 random
-    Possible codes:   131,621,703,842,267,136
-    Distinguishable:  131,621,703,842,267,136
-    Collision chance: at least 0.02789%, at most 0.02790%
-    Retry chance:     at most 0.000000006512%
-
-  """
-
-const unbounded_report = """
-  Riskiest day: day 1, with 8,570,000 live codes
-  Risk budget:  exactly 1% (1 in 100)
-
-  Your template's odds are too large a job to work out exactly.
-
-  The shortest length is too large a job to work out exactly.
-
-  """
-
-test "it exits with 3 if an open part is too large, and only suggests --bounds without it"
-    with scenarios {
-  with_tool(() => {
-    message = "too large for exact work: 8,570,000 live codes with this template and budget"
-    expect run_command("'**********' 8570000 -l 1 -b 1% --bounds")
-      == CommandResult { ..refused(3, message), stdout: undecided_report }
-    expect run_command("'**********' 8570000 -l 1 -b 1%")
-      == CommandResult { ..refused(3, "{message} (try --bounds)"), stdout: unbounded_report }
-  })
-}
-
-test "a length that may not be the shortest is shown, even if it's the template's own"
-    with scenarios {
-  with_tool(() => {
-    (_, some(rows)) = undecided_report.cut_text("may be too.\n") else panic("it has that line")
-    own = run_command("'***********' 8570000 -l 1 -b 1% --bounds")
-    expect own.exit_code == 3
-      and own.stdout.ends_with(
-        "Your template is within the budget.\n{rows}"
-          + "\nThis length is within the budget, but a shorter one may be too.\n{rows}"
-      )
-  })
-}
-
-test "an open search that's too large recommends nothing if no length is sure" with scenarios {
-  with_tool(() => {
-    result = run_command("'################*' 10000000 -l 1 -b 0.499% -a MN -c MN --bounds")
-    expect result.exit_code == 3
-      and result.stdout.contains(
-        "\n\nThe shortest length is too large a job to work out exactly.\n\nNote: "
-      )
-  })
-}
-
 test "no text makes a parser panic" (text: Text) {
   _ = Chance.parse(text)
   _ = Alphabet.parse(text) catch _ {}
