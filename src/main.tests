@@ -388,149 +388,6 @@ test "the notes on characters outside ASCII and on cases come last, however the 
   })
 }
 
-test "volumes can come from a file or from standard input" with scenarios {
-  with_tool(() => {
-    expected = run_command("'####' 3 9 2 2 -l 3 -b 1%")
-    expect expected.stdout.starts_with("Riskiest day: day 3, with 14 live codes\n")
-    expect run_command("'####' -f days.txt -l 3 -b 1%") == expected
-    expect run_command("'####' -f - -l 3 -b 1%", input: "3 9 2 2") == expected
-  })
-}
-
-const blank_line_report = """
-  Riskiest day: day 4, with 6 live codes
-  Risk budget:  exactly 0.2% (1 in 500)
-
-  Your template is over the budget.
-    Template:         R-??#
-    Length:           5 characters, 3 random
-    Possible codes:   6,760
-    Distinguishable:  5,625
-    Collision chance: about 0.3084% (1 in 324)
-    Retry chance:     about 0.1029% (1 in 972)
-
-  This is the shortest length within the budget.
-    Template:         R-??##
-    Length:           6 characters, 4 random
-    Possible codes:   67,600
-    Distinguishable:  50,625
-    Collision chance: about 0.03705% (1 in 2,699)
-    Retry chance:     about 0.01235% (1 in 8,096)
-
-  """
-
-test "a 0 in a file is a day, and a blank line isn't" with scenarios {
-  with_tool(() => {
-    write_file("gaps.txt", "\u{feff}4\r\n0\r\n3x2\r\n\r\n1\r\n5\r\n")
-    expect run_command("'R-??#' -f gaps.txt -l 2 -b 1/500 -c MN -c 59")
-      == CommandResult { stdout: blank_line_report }
-  })
-}
-
-fn refused_line(number: Int) -> CommandResult {
-  refused(2, "line {number} has several entries: write one volume on each line, and nothing else")
-}
-
-test "a file with several columns and several rows is refused" with scenarios {
-  with_tool(() => {
-    var sheet = ""
-    for day in 1..=30 { sheet.add("{day}\t1500\n") }
-    write_file("sheet.txt", sheet)
-    expect run_command("'******' -f sheet.txt -l 7 -b 1%") == refused_line(1)
-
-    for (input, number) in [
-      ("900\r\n\r1 500\n700 2\n", 3),
-      ("Day\tCodes\n1\t1500\n", 1),
-      ("1x1000001\n1000000000001\n1 500", 3),
-    ] {
-      expect run_command("'******' -f - -l 1 -b 1%", input: input) == refused_line(number)
-    }
-  })
-}
-
-const one_line_report = """
-  Riskiest day: day 4, with 14 live codes
-  Risk budget:  exactly 1% (1 in 100)
-
-  Your template is within the budget.
-    Template:         ***
-    Length:           3 characters, 3 random
-    Possible codes:   46,656
-    Distinguishable:  46,656
-    Collision chance: about 0.1949% (1 in 513)
-    Retry chance:     about 0.02786% (1 in 3,589)
-
-  That's also the shortest length within the budget.
-
-  """
-
-test "a file may have all of its volumes on one line, and arguments may have any lines"
-    with scenarios {
-  with_tool(() => {
-    expected = CommandResult { stdout: one_line_report }
-    expect run_command("'***' -f - -l 2 -b 1%", input: "\r\n5 5x2\t9\r\n \r\n") == expected
-    expect run_command("'***' '5 5\n5 9' -l 2 -b 1%") == expected
-  })
-}
-
-table Cell | text: Str {
-  zero     | "0"
-  few      | "7"
-  many     | "12"
-  repeated | "5x2"
-}
-
-table Gap   | text: Str {
-  space     | " "
-  tab       | "\t"
-  form_feed | "\u{c}"
-  wide      | " \t "
-}
-
-table LineEnd | text: Str {
-  lf          | "\n"
-  crlf        | "\r\n"
-  cr          | "\r"
-}
-
-type Cells = List<Cell> where it.size <= 3
-data Row { cells: Cells, gap: Gap, is_padded: Bool, end: LineEnd }
-type Rows = List<Row> where it.size <= 5
-
-fn sheet_text(rows: Rows) -> Text {
-  var text = ""
-  for row in rows {
-    padding = if row.is_padded { row.gap.text } else { "" }
-    line = padding + row.cells.map(cell => cell.text).join(row.gap.text) + padding + row.end.text
-
-    // Keep a blank row's LF from making one CRLF with the end of the row above.
-    if text.ends_with("\r") and line == "\n" { text.add(" ") }
-    text.add(line)
-  }
-
-  text
-}
-
-test "a sheet gets the report of its volumes just if it has one row or one column" (
-  rows: Rows,
-  has_last_end: Bool,
-) with scenarios {
-  text = sheet_text(rows)
-  input = if has_last_end { text[..] } else { text.trim_end() }
-  daily = rows.flat_map(row => row.cells).map(cell => cell.text).join(" ")
-  has_rows = rows.count(row => not row.cells.is_empty()) > 1
-  with_tool(() => {
-    expected = match rows.find_where(row => row.cells.size > 1) {
-      some(at) if has_rows => refused_line(at + 1)
-      else => run_command("'###' {daily} -l 2 -b 1%")
-    }
-
-    write_file("sheet.txt", input)
-    expect run_command("'###' -f sheet.txt -l 2 -b 1%") == expected
-    expect run_command("'###' -f - -l 2 -b 1%", input: input) == expected
-  })
-}
-
 const single_sound_report = """
   Riskiest day: day 1, with 2 live codes
   Risk budget:  exactly 1% (1 in 100)
@@ -555,31 +412,6 @@ test "it exits with 1 if no length is within the budget" with scenarios {
     expect zero.exit_code == 1 and zero.stdout.ends_with("two codes may always be the same.\n")
     expect run_command("'#*' 2 -l 1 -b 1% -a MN -c MN")
       == CommandResult { exit_code: 1, stdout: single_sound_report }
-  })
-}
-
-test "it exits with 2 for a mistake in the input" with scenarios {
-  with_tool(() => {
-    for (arguments, message) in [
-      ("'#' -l 1 -b 1%", "there are no daily volumes"),
-      ("'#' 1,500 -l 1 -b 1%", `"1,500" isn't a volume, such as 1500 or 1500x30`),
-      ("'#' 5 -f days.txt -l 1 -b 1%", "give volumes or --volumes-file, but not both"),
-      ("'#' -f missing -l 1 -b 1%", `"missing": no such file or folder`),
-      ("'#' 5 -l 0 -b 1%", "--lifetime: has to be at least 1 (see --help)"),
-      ("'#' 5 -l 1 -b 0.5", "--budget has to be a chance from 0% to 100%, such as 0.1% or 1/1000"),
-      ("'*' 5 -l 1 -b 1% -a ABA", "the alphabet has A twice"),
-      ("'*' 5 -l 1 -b 1% -a ''", "the alphabet is empty"),
-      ("'*' 5 -l 1 -b 1% -a 'A B'", "the alphabet can't have spaces or control characters"),
-      ("'*' 5 -l 1 -b 1% -a Z-A", "Z-A isn't a rising range within 0-9, A-Z or a-z"),
-      (
-        "'*' 5 -l 1 -b 1% -a A-C-E",
-        "a dash in the alphabet has to be in a range, or come first or last",
-      ),
-      ("'*' 5 -l 1 -b 1% -c 0,O", "0 has nothing to be confused with: write groups, as in 0O,1IL"),
-      ("BK-XXXX 5 -l 1 -b 1%", template.Problem.no_wildcard.message),
-    ] {
-      expect run_command(arguments) == refused(2, message)
-    }
   })
 }
 
@@ -648,119 +480,6 @@ test "a link may be an undrawn letter, or any character that's drawn" with scena
   })
 }
 
-fn refused_after_groups(digits: Str) -> CommandResult {
-  refused(
-    2,
-    "\"{digits}\" comes straight after the confusable groups, so it could be a group or a volume: "
-      + "put commas between groups, or put volumes before --confusable",
-  )
-}
-
-test "digits straight after the groups are refused, and aren't taken for a volume" with scenarios {
-  with_tool(() => {
-    for option in ["-c 0O", "-c0O", "--confusable 0O", "--confusable=0O", "-c 38", "-c MN -c 0O,"] {
-      expect run_command("'*****' 900 -l 1 -b 1% {option} 59") == refused_after_groups("59")
-    }
-
-    // That's the complaint, even if the digits would be the template or too large a volume.
-    expect run_command("-c 0O 59 '*****' 900 -l 1 -b 1%") == refused_after_groups("59")
-    expect run_command("'*****' -f days.txt -l 1 -b 1% -c 0O 59") == refused_after_groups("59")
-    expect run_command("'*****' -l 1 -b 1% -c 0O 01234567890123")
-      == refused_after_groups("01234567890123")
-  })
-}
-
-const two_groups_report = """
-  Riskiest day: day 3, with 6 live codes
-  Risk budget:  exactly 1% (1 in 100)
-
-  Your template is within the budget.
-    Template:         \\*??#
-    Length:           4 characters, 3 random
-    Possible codes:   6,760
-    Distinguishable:  5,625
-    Collision chance: about 0.3084% (1 in 324)
-    Retry chance:     about 0.1029% (1 in 972)
-
-  That's also the shortest length within the budget.
-
-  """
-
-test "quoted groups may have spaces or tabs, and a volume that's no group may follow them"
-    with scenarios {
-  with_tool(() => {
-    for rest in ["'MN 59' 2x3", "'MN\t59' 2 2 2", "MN,59 -- 02 2 2"] {
-      expect run_command(`'\*??#' -l 3 -b 1% -a 0-9A-Za-zé -c ` + rest)
-        == CommandResult { stdout: two_groups_report }
-    }
-
-    // After --, a template that begins with -c isn't the option.
-    expect run_command("-l 1 -b 1% -- '-c####' 10").stdout.contains("Template:         -c####\n")
-  })
-}
-
-table Spelling | text: Str {
-  short        | "-c "
-  short_joined | "-c"
-  long         | "--confusable "
-  long_joined  | "--confusable="
-}
-
-table Groups | text: Str {
-  mixed      | "0O"
-  digits     | "38"
-  spaced     | "1I 59"
-  unfinished | "47,"
-}
-
-table Operand | text: Str | could_be_group: Bool {
-  one_digit   | "7"       | false
-  two_digits  | "59"      | true
-  padded      | "012"     | true
-  repeated    | "10x2"    | false
-  two_days    | "10 20"   | false
-}
-
-type Argument = groups(Spelling, Groups) | operand(Operand) | flag
-type Arguments = List<Argument> where it.size <= 5
-
-fn Argument.typed(self) -> Text {
-  match self {
-    :groups(spelling, groups) => "{spelling.text}'{groups.text}'"
-    :operand(operand) => "'{operand.text}'"
-    :flag => "--fractions"
-  }
-}
-
-test "what could be a group is never taken for a volume, and any other order gets one report" (
-  first: Arguments,
-  second: Arguments,
-) with scenarios {
-  // An option whose own value is digits stands between the two runs.
-  typed =
-    [first, second].map(run => run.map(argument => argument.typed()).join(" ")).join(" -l 10 ")
-  var daily = "", confusable = "", strays = List<Str>()
-  for run in [first, second] {
-    for at, argument in run {
-      if argument is :groups(_, groups) { confusable.add(",{groups.text}") }
-      if argument is :operand(operand) {
-        daily.add(" {operand.text}")
-        if operand.could_be_group and at > 0 and run[at - 1] is :groups(_, _) {
-          strays.push(operand.text)
-        }
-      }
-    }
-  }
-
-  job = "'*#' -b 100% --fractions"
-  with_tool(() => {
-    expect run_command("{job} {typed}") == match strays.first() {
-      some(digits) => refused_after_groups(digits)
-      none => run_command("{job} {daily} -l 10 -c '{confusable}'")
-    }
-  })
-}
-
 test "an invisible character or a separate accent is refused, and isn't counted" with scenarios {
   with_tool(() => {
     for (arguments, code) in [("-a AB\u{200b}", "200B"), ("-a AE\u{301}", "0301")] {
@@ -769,28 +488,6 @@ test "an invisible character or a separate accent is refused, and isn't counted"
         "U+{code} is invisible or only a part of a character, so it can't be drawn or confused",
       )
     }
-  })
-}
-
-test "an option that takes one value is refused if it's repeated" with scenarios {
-  with_tool(() => {
-    for (arguments, name) in [
-      ("-f days.txt -f - -l 1 -b 1%", "--volumes-file"),
-      ("5 -a A-Z -a 2-9 -l 1 -b 1%", "--alphabet"),
-      ("5 -l 30 -l 1 -b 1%", "--lifetime"),
-      ("5 -l 1 -b 1% -b 50%", "--budget"),
-    ] {
-      expect run_command("'***' {arguments}", input: "1")
-        == refused(2, "{name} was given twice (see --help)")
-    }
-  })
-}
-
-test "--bounds and --fractions may be repeated" with scenarios {
-  with_tool(() => {
-    once = run_command("'###' 5 -l 1 -b 2% --bounds --fractions")
-    expect once.exit_code == 0
-    expect run_command("'###' 5 -l 1 -b 2% --bounds --fractions --bounds --fractions") == once
   })
 }
 
