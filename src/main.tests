@@ -1,6 +1,7 @@
 // These tests run the real main on a simulated machine. Those of the plain report are here, and
 // scenarios/ has a file for each other subject.
-import server/scenarios { CommandResult, run_command, write_file }
+import server/scenarios { CommandResult, run_command }
+import ./scenarios/note_texts { outside_alphabet_note }
 
 pub fn with_tool(scene: fn()) {
   scenarios.run(main, autostart: false, files: [("days.txt", "\u{feff}3\r\n9\r\n2x2\r\n")], scene)
@@ -179,16 +180,16 @@ const single_sound_report = """
 
   No length is within the budget, since the last random character has only one sound.
 
-  Note: --alphabet only sets *, so your template can still draw: 0 1 2 3 4 5 6 7 8 9
-
   """
 
 test "it exits with 1 if no length is within the budget" with scenarios {
   with_tool(() => {
     zero = run_command("'##' 2 -l 1 -b 0%")
     expect zero.exit_code == 1 and zero.stdout.ends_with("two codes may always be the same.\n")
-    expect run_command("'#*' 2 -l 1 -b 1% -a MN -c MN")
-      == CommandResult { exit_code: 1, stdout: single_sound_report }
+    expect run_command("'#*' 2 -l 1 -b 1% -a MN -c MN") == CommandResult {
+      exit_code: 1,
+      stdout: single_sound_report + outside_alphabet_note("0 1 2 3 4 5 6 7 8 9"),
+    }
   })
 }
 

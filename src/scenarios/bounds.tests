@@ -1,6 +1,7 @@
 // What --bounds reports, and when it turns to exact work.
 import server/scenarios { CommandResult, run_command }
 import ../main { with_tool }
+import ./note_texts { short_volumes_note }
 
 const busy_report = """
   Riskiest day: day 90, with 45,000 live codes
@@ -51,14 +52,12 @@ const busiest_report = """
     Collision chance: at least 0.02734%, at most 0.02736%
     Retry chance:     at most 0.00000000000000005471%
 
-  Note: codes are live for 1,001 days, but the volumes cover only 1,000. If codes are issued on other days too, the risk may be far higher. Each volume is one day's: 500x30 is 500 a day for 30 days.
-
   """
 
 test "--bounds takes any volume, and a certain collision is still exact" with scenarios {
   with_tool(() => {
     expect run_command("'??##' 1000000000000x1000 -l 1001 -b 0.1% -c 0O,1I,MN,FS,BDPTV --bounds")
-      == CommandResult { stdout: busiest_report }
+      == CommandResult { stdout: busiest_report + short_volumes_note("1,001", "1,000") }
   })
 }
 

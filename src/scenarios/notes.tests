@@ -1,25 +1,14 @@
 // The notes that end a report.
 import server/scenarios { CommandResult, run_command }
 import ../main { with_tool }
-
-fn non_ascii_note(chars: Str) -> Text {
-  "\nNote: these characters outside ASCII are drawn as part of the alphabet: {chars}\n"
-}
-
-fn cases_note(pairs: Str) -> Text {
-  "\nNote: these count as different sounds, unless you list them as confusable: {pairs}\n"
-}
-
-// For a job that has an `a` only to stand in for another character.
-fn without_cases_note(result: CommandResult) -> Text {
-  result.stdout.strip_suffix(cases_note("Aa")) else panic("it notes A and a")
+import ./note_texts {
+  cases_note, non_ascii_note, outside_alphabet_note, punctuation_note, short_volumes_note,
+  undrawn_note,
 }
 
 test "it notes volumes that cover less than a lifetime" with scenarios {
   with_tool(() => {
-    expect run_command("'###' 5x2 -l 3 -b 1%").stdout.ends_with(
-      "\n\nNote: codes are live for 3 days, but the volumes cover only 2. If codes are issued on other days too, the risk may be far higher. Each volume is one day's: 500x30 is 500 a day for 30 days.\n"
-    )
+    expect run_command("'###' 5x2 -l 3 -b 1%").stdout.ends_with("\n" + short_volumes_note("3", "2"))
     expect not run_command("'###' 5x3 -l 3 -b 1%").stdout.contains("Note")
   })
 }
@@ -44,20 +33,18 @@ const one_day_report = """
     Collision chance: about 0.2061% (1 in 485)
     Retry chance:     about 0.0008253% (1 in 121,175)
 
-  Note: codes are live for 90 days, but the volumes cover only 1. If codes are issued on other days too, the risk may be far higher. Each volume is one day's: 500x30 is 500 a day for 30 days.
-
   """
 
 test "one volume for a long lifetime gets a warning that the risk may be higher" with scenarios {
   with_tool(() => {
-    expect run_command("'******' 500 -l 90 -b 1%") == CommandResult { stdout: one_day_report }
+    expect run_command("'******' 500 -l 90 -b 1%")
+      == CommandResult { stdout: one_day_report + short_volumes_note("90", "1") }
   })
 }
 
 test "it notes confusable characters that are never drawn" with scenarios {
   with_tool(() => {
-    expect run_command("'l-?#' 5 -l 1 -b 1% -c 0o,1Il").stdout
-      .ends_with("\n\nNote: these are listed as confusable, but are never drawn: o l\n")
+    expect run_command("'l-?#' 5 -l 1 -b 1% -c 0o,1Il").stdout.ends_with("\n" + undrawn_note("o l"))
   })
 }
 
@@ -65,17 +52,15 @@ test "a link may be an undrawn letter, or any character that's drawn" with scena
   with_tool(() => {
     direct = run_command("'****' 20 -l 1 -b 1% -a 0-9A-NP-Z -c 0Q").stdout
     expect direct.contains("Collision chance: about 0.01581% (1 in 6,324)")
-    expect run_command("'****' 20 -l 1 -b 1% -a 0-9A-NP-Z -c 0O,OQ") == CommandResult {
-      stdout: direct + "\nNote: these are listed as confusable, but are never drawn: O\n",
-    }
+    expect run_command("'****' 20 -l 1 -b 1% -a 0-9A-NP-Z -c 0O,OQ")
+      == CommandResult { stdout: direct + undrawn_note("O") }
 
     // The note on punctuation lists only ASCII, and leaves the rest to another.
-    merged = without_cases_note(run_command("'****' 50 -l 1 -b 1% -a A-Za -c BDMNa"))
+    merged = run_command("'****' 50 -l 1 -b 1% -a A-Z0 -c BDMN0").stdout
     expect run_command("'****' 50 -l 1 -b 1% -a A-Z– -c B–D,M–N")
       == CommandResult { stdout: merged + non_ascii_note("–") }
-    expect run_command("'****' 50 -l 1 -b 1% -a A-Z/ -c B/D,M/N") == CommandResult {
-      stdout: merged + "\nNote: this punctuation is drawn as part of the alphabet: /\n",
-    }
+    expect run_command("'****' 50 -l 1 -b 1% -a A-Z/ -c B/D,M/N")
+      == CommandResult { stdout: merged + punctuation_note("/") }
   })
 }
 
@@ -83,20 +68,21 @@ test "it notes what # and ? can draw that the alphabet lacks" with scenarios {
   with_tool(() => {
     plain = run_command("'??????' 2400 -l 1 -b 1%").stdout
     expect plain.contains("Collision chance: about 0.9276% (1 in 108)")
-    expect run_command("'??????' 2400 -l 1 -b 1% -a A-HJ-NP-Z") == CommandResult {
-      stdout: plain + "\nNote: --alphabet only sets *, so your template can still draw: I O\n",
-    }
+    expect run_command("'??????' 2400 -l 1 -b 1% -a A-HJ-NP-Z")
+      == CommandResult { stdout: plain + outside_alphabet_note("I O") }
   })
 }
 
 test "it notes punctuation in the alphabet, if the template draws it" with scenarios {
   with_tool(() => {
-    // This alphabet has 37 characters too.
-    plain = without_cases_note(run_command("'****' 20 -l 1 -b 1% -a A-Za0-9"))
-    expect plain.contains("Possible codes:   1,874,161")
-    expect run_command("'****' 20 -l 1 -b 1% -a A-Z/0-9") == CommandResult {
-      stdout: plain + "\nNote: this punctuation is drawn as part of the alphabet: /\n",
-    }
+    // A slash in place of the Z changes nothing but the note.
+    plain = run_command("'****' 20 -l 1 -b 1%").stdout
+    expect run_command("'****' 20 -l 1 -b 1% -a A-Y/0-9")
+      == CommandResult { stdout: plain + punctuation_note("/") }
+
+    separated = run_command("'****' 20 -l 1 -b 1% -a A-Z/0-9").stdout
+    expect separated.contains("Possible codes:   1,874,161")
+    expect separated.ends_with("\n" + punctuation_note("/"))
 
     fixed_star = run_command(`'\*####' 5 -l 1 -b 1% -a 0-9_`)
     expect fixed_star == run_command(`'\*####' 5 -l 1 -b 1%`)
@@ -148,6 +134,10 @@ test "it notes letters in both cases, unless the groups link them" with scenario
     expect apart.contains("about 0.04312%") and apart.ends_with(cases_note("Aa,Bb,{pairs}"))
     linked = run_command("{job} -c Aa,Bb,{pairs}").stdout
     expect linked.contains("about 1.653%") and not linked.contains("Note")
+
+    for alphabet in ["A-Za0-9", "A-Za -c BDMNa"] {
+      expect run_command("'****' 20 -l 1 -b 1% -a {alphabet}").stdout.ends_with(cases_note("Aa"))
+    }
   })
 }
 
@@ -160,7 +150,7 @@ test "both cases are only noted if a * draws both" with scenarios {
   })
 }
 
-const noted_report = """
+const ten_codes_report = """
   Riskiest day: day 2, with 10 live codes
   Risk budget:  exactly 0 (impossible)
 
@@ -176,30 +166,7 @@ const noted_report = """
 
   """
 
-const four_notes = """
-
-  Note: codes are live for 3 days, but the volumes cover only 2. If codes are issued on other days too, the risk may be far higher. Each volume is one day's: 500x30 is 500 a day for 30 days.
-
-  Note: these are listed as confusable, but are never drawn: l
-
-  Note: --alphabet only sets *, so your template can still draw: 0 1 I O
-
-  Note: this punctuation is drawn as part of the alphabet: - _
-
-  """
-
-test "the notes come in order, even if there's no length or the job is too large" with scenarios {
-  with_tool(() => {
-    options = "-l 3 -a 2-9A-HJ-NP-Z_- -c _-,Ll"
-    expect run_command("'?#**' 5 5 -b 0% {options}")
-      == CommandResult { exit_code: 1, stdout: noted_report + four_notes }
-
-    large = run_command("'?#**' 5000000 5000000 -b 1% {options}")
-    expect large.exit_code == 3 and large.stdout.ends_with("to work out exactly.\n{four_notes}")
-  })
-}
-
-const all_notes_report = """
+const five_codes_report = """
   Riskiest day: day 1, with 5 live codes
   Risk budget:  exactly 0 (impossible)
 
@@ -215,30 +182,35 @@ const all_notes_report = """
 
   """
 
-const six_notes = """
-
-  Note: codes are live for 3 days, but the volumes cover only 1. If codes are issued on other days too, the risk may be far higher. Each volume is one day's: 500x30 is 500 a day for 30 days.
-
-  Note: these are listed as confusable, but are never drawn: M N
-
-  Note: --alphabet only sets *, so your template can still draw: 0 1 2 3 4 5 6 7 8 9
-
-  Note: this punctuation is drawn as part of the alphabet: /
-
-  Note: these characters outside ASCII are drawn as part of the alphabet: é “ ”
-
-  Note: these count as different sounds, unless you list them as confusable: Aa,Cc
-
-  """
-
-test "the notes on characters outside ASCII and on cases come last, however the job ends"
-    with scenarios {
+test "the notes come in order, even if there's no length or the job is too large" with scenarios {
   with_tool(() => {
-    options = "-l 3 -a ”a-c/A-Cé“ -c Bb,MN"
-    expect run_command("'#**' 5 -b 0% {options}")
-      == CommandResult { exit_code: 1, stdout: all_notes_report + six_notes }
+    for (job, days, report, notes) in [
+      (
+        "'?#**' -a 2-9A-HJ-NP-Z_- -c _-,Ll",
+        2,
+        ten_codes_report,
+        short_volumes_note("3", "2")
+          + undrawn_note("l")
+          + outside_alphabet_note("0 1 I O")
+          + punctuation_note("- _"),
+      ),
+      (
+        "'#**' -a ”a-c/A-Cé“ -c Bb,MN",
+        1,
+        five_codes_report,
+        short_volumes_note("3", "1")
+          + undrawn_note("M N")
+          + outside_alphabet_note("0 1 2 3 4 5 6 7 8 9")
+          + punctuation_note("/")
+          + non_ascii_note("é “ ”")
+          + cases_note("Aa,Cc"),
+      ),
+    ] {
+      expect run_command("{job} 5x{days} -l 3 -b 0%")
+        == CommandResult { exit_code: 1, stdout: report + notes }
 
-    large = run_command("'#**' 5000000 -b 1% {options}")
-    expect large.exit_code == 3 and large.stdout.ends_with("to work out exactly.\n{six_notes}")
+      large = run_command("{job} 5000000x{days} -l 3 -b 1%")
+      expect large.exit_code == 3 and large.stdout.ends_with("to work out exactly.\n{notes}")
+    }
   })
 }
