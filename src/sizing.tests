@@ -4,14 +4,23 @@ const digit: Weights = List.filled(10, 1)
 
 fn places_of(weights: [Weights]) -> Places { weights.map(place => Frozen.of(place)) }
 
-fn advised(places: [Weights], live: Live, budget: Chance) -> Text {
-  match plan(places_of(places), [live], 1, budget).advice {
-    some(:shortest(found)) => "{found.length}"
-    some(:safe(_)) => panic("nothing is bounded")
+fn assessment_text(found: Assessment, budget: Chance) -> Text {
+  how = if found.risk is :exact(_) { "exact" } else { "bounded" }
+  "{found.length} {how} {found.risk.side(budget).name}"
+}
+
+fn advice_text(advice: Advice?, budget: Chance) -> Text {
+  match advice {
+    some(:shortest(found)) => "shortest {assessment_text(found, budget)}"
+    some(:safe(found)) => "safe {assessment_text(found, budget)}"
     some(:zero_budget) => "zero budget"
     some(:single_sound) => "single sound"
     none => "too large"
   }
+}
+
+fn advised(places: [Weights], live: Live, budget: Chance) -> Text {
+  advice_text(plan(places_of(places), [live], 1, budget).advice, budget)
 }
 
 fn exact_collision(assessment: Assessment?) -> Chance {
@@ -20,8 +29,8 @@ fn exact_collision(assessment: Assessment?) -> Chance {
 }
 
 test "a chance that equals the budget is within it" {
-  expect advised([digit], 2, Chance.of(1, 1000)) == "3"
-  expect advised([digit], 2, Chance.of(1, 1001)) == "4"
+  expect advised([digit], 2, Chance.of(1, 1000)) == "shortest 3 exact within"
+  expect advised([digit], 2, Chance.of(1, 1001)) == "shortest 4 exact within"
 }
 
 test "a template that's longer than it needs to be is shortened" {
@@ -31,20 +40,20 @@ test "a template that's longer than it needs to be is shortened" {
 }
 
 test "confusable characters call for a longer code" {
-  expect advised([digit], 100, Chance.of(1, 100)) == "6"
-  expect advised([[4, 2, 1, 1, 1, 1]], 100, Chance.of(1, 100)) == "10"
+  expect advised([digit], 100, Chance.of(1, 100)) == "shortest 6 exact within"
+  expect advised([[4, 2, 1, 1, 1, 1]], 100, Chance.of(1, 100)) == "shortest 10 exact within"
 }
 
 test "one random character is enough if nothing can collide, or if anything goes" {
-  expect advised([digit, digit], each(0, 1), Chance.zero()) == "1"
-  expect advised([digit, digit], 1_000_000, Chance.one()) == "1"
+  expect advised([digit, digit], each(0, 1), Chance.zero()) == "shortest 1 exact within"
+  expect advised([digit, digit], 1_000_000, Chance.one()) == "shortest 1 exact within"
 }
 
 test "no length is recommended if none meets the budget" {
   expect advised([digit], 2, Chance.zero()) == "zero budget"
   expect advised([digit, [3]], 2, Chance.of(1, 100)) == "single sound"
-  expect advised([digit, [3]], 2, Chance.of(1, 10)) == "1"
-  expect advised([[3], digit], 2, Chance.of(1, 100)) == "3"
+  expect advised([digit, [3]], 2, Chance.of(1, 10)) == "shortest 1 exact within"
+  expect advised([[3], digit], 2, Chance.of(1, 100)) == "shortest 3 exact within"
 }
 
 test "volumes that are too large are refused before any long work" {
@@ -72,7 +81,7 @@ test "a template that's too long to assess still gets advice" {
 
 test "a long search is refused, even if each length takes little work" {
   lopsided: Weights = [1000, 1]
-  expect advised([lopsided], 2, Chance.of(9, 10)) == "53"
+  expect advised([lopsided], 2, Chance.of(9, 10)) == "shortest 53 exact within"
   expect plan(places_of([lopsided]), [2], 1, Chance.of(9, 10), Allowance { left: 100_000 }).advice
     is none
 }
@@ -140,11 +149,6 @@ test "the advice is the first length that meets the budget on every day" (
   expect result.given == assess(given, result.day.live, Allowance {})
 }
 
-fn summary(found: Assessment, budget: Chance) -> Text {
-  how = if found.risk is :exact(_) { "exact" } else { "bounded" }
-  "{found.length} {how} {found.risk.side(budget).name}"
-}
-
 fn by_bounds(
   places: [Weights],
   live: Live,
@@ -152,16 +156,8 @@ fn by_bounds(
   allowance: Allowance = Allowance {},
 ) -> Text {
   result = plan(places_of(places), [live], 1, budget, allowance, :bounds)
-  verdict = result.given.map(given => summary(given, budget)) else "too large"
-  advice = match result.advice {
-    some(:shortest(found)) => "shortest {summary(found, budget)}"
-    some(:safe(found)) => "safe {summary(found, budget)}"
-    some(:zero_budget) => "zero budget"
-    some(:single_sound) => "single sound"
-    none => "too large"
-  }
-
-  "{verdict}, {advice}"
+  verdict = result.given.map(given => assessment_text(given, budget)) else "too large"
+  "{verdict}, {advice_text(result.advice, budget)}"
 }
 
 fn digits(count: Size) -> List<Weights> { List.filled(count, digit) }
@@ -211,14 +207,6 @@ test "a long search by bounds is refused too" {
     == "1 bounded over, too large"
 }
 
-fn final_advice(result: Plan) -> Text {
-  match result.advice {
-    some(:shortest(found)) => "{found.length}"
-    some(:zero_budget | :single_sound) => "no length"
-    some(:safe(_)) | none => "unknown"
-  }
-}
-
 type AnyPlace = List<Few> where 1 <= it.size <= 4
 type FewPlaces = List<AnyPlace> where 1 <= it.size <= 6
 
@@ -239,10 +227,12 @@ test "bounds lose no answer, and refuse nothing that exact work answers, whateve
     _ = bound(places, live, allowance)
   }
 
-  if exact.advice is not none { expect final_advice(bounded) == final_advice(exact) }
-
-  // The bounds may go on to a longer length than exact work does, but only past an open one.
+  expect exact.advice is not some(:safe(_))
+  if exact.advice is some(:zero_budget | :single_sound) { expect bounded.advice == exact.advice }
   if exact.advice is some(:shortest(found)) {
+    expect bounded.advice is some(:shortest(same)) and same.length == found.length
+
+    // The bounds may go on to a longer length than exact work does, but only past an open one.
     own = bound(
       List.filled_by(found.length, at => places[min(at, places.size - 1)]),
       live,
