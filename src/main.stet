@@ -4,6 +4,7 @@ import io
 import system
 import ./chance { Chance, Decimals }
 import ./characters { Alphabet, Confusables, is_ascii_alphanumeric }
+import ./notation { Notation }
 import ./report
 import ./request { Request }
 import ./sizing
@@ -154,7 +155,7 @@ fn read_request(options: Options) -> Request {
   Request { template: given, confusables, daily, lifetime: options.lifetime, budget, method }
 }
 
-fn read_notation(options: Options) -> report.Notation {
+fn read_notation(options: Options) -> Notation {
   claim (result is :fraction) == options.fractions
   claim match result {
     :fixed(decimals) => options.decimals == decimals
@@ -165,7 +166,7 @@ fn read_notation(options: Options) -> report.Notation {
   if options.fractions { :fraction } else { :percentage }
 }
 
-fn answer(request: Request, notation: report.Notation) -> Outcome {
+fn answer(request: Request, notation: Notation) -> Outcome {
   // The report is printed first, even if a part of it is refused, and no note is left out.
   claim Console.print.calls.first() is some(call)
     and call.args.t == report.text(request, request.plan(), notation).trim_end()

@@ -1,15 +1,12 @@
 // Words a plan for the person who asked for it.
 import big { Integer }
-import ./bounds { Risk }
-import ./chance { Chance, Decimals, Direction, read_fixed }
+import ./chance { Chance }
 import ./characters { Confusables, is_punctuation }
+import ./notation { Notation }
 import ./request { Request }
 import ./sizing { Assessment, Plan }
 import ./template { Template }
 import ./volumes { Lifetime, Volumes }
-
-// How the odds are written.
-pub type Notation = percentage | fixed(Decimals) | fraction
 
 const open_verdict = "The bounds can't tell if your template is within the budget."
 const safe_advice = "This length is within the budget, but a shorter one may be too."
@@ -129,89 +126,6 @@ fn details(shown: Template, assessment: Assessment, notation: Notation) -> Text 
     + row("Distinguishable", with_commas(assessment.sound_count))
     + row("Collision chance", notation.collision(assessment.risk))
     + row("Retry chance", notation.retry(assessment.risk))
-}
-
-fn Notation.collision(self, risk: Risk) -> Text {
-  claim result == match risk {
-    :exact(found) => @write(found.collision)
-    :bounded(found) => "{@at_least(found.least_collision)}, {@at_most(found.most_collision)}"
-  }
-
-  match risk {
-    :exact(found) => @write(found.collision)
-    :bounded(found) => "{@at_least(found.least_collision)}, {@at_most(found.most_collision)}"
-  }
-}
-
-fn Notation.retry(self, risk: Risk) -> Text {
-  claim result == match risk {
-    :exact(found) => @write(found.retry)
-    :bounded(found) => @at_most(found.most_retry)
-  }
-
-  match risk {
-    :exact(found) => @write(found.retry)
-    :bounded(found) => @at_most(found.most_retry)
-  }
-}
-
-fn Notation.at_least(self, bound: Chance) -> Text {
-  claim result.bytes.strip_prefix("at least ") is some(number) and @shows(bound, :down, number)
-
-  "at least " + @write_bound(bound, :down)
-}
-
-// Bounds are only given for chances that aren't certain, so "under 100%" is always true.
-fn Notation.at_most(self, bound: Chance) -> Text {
-  claim if self is :fraction and bound.equals(1, 1) {
-    result == "under 1"
-  } else if self is :percentage and bound.is_above(9999, 10_000) {
-    result == "under 100%"
-  } else if self is :fixed(decimals)
-      and bound.is_above(100 * pow10(decimals) - 1, 100 * pow10(decimals)) {
-    result.bytes.strip_prefix("under ") is some(number)
-      and read_fixed(number, decimals) == 100 * pow10(decimals)
-  } else {
-    result.bytes.strip_prefix("at most ") is some(number) and @shows(bound, :up, number)
-  }
-
-  match self {
-    :fraction if bound.is_one() => "under 1"
-    :percentage if not bound.is_at_most(Chance.of(9999, 10_000)) => "under 100%"
-    :fixed(decimals) if not bound.is_at_most(Chance.nearly_one(decimals)) =>
-      "under " + Chance.one().fixed(decimals)
-    else => "at most " + @write_bound(bound, :up)
-  }
-}
-
-spec fn Notation.shows(self, bound: Chance, direction: Direction, number: [u8]) -> Bool {
-  match self {
-    :percentage => bound.is_rounded(direction, number)
-    :fixed(decimals) => bound.is_fixed_toward(direction, decimals, number)
-    :fraction => bound.is_fraction(number)
-  }
-}
-
-fn Notation.write_bound(self, bound: Chance, direction: Direction) -> Text {
-  match self {
-    :percentage => bound.rounded_toward(direction)
-    :fixed(decimals) => bound.fixed_toward(direction, decimals)
-    :fraction => bound.fraction_text()
-  }
-}
-
-fn Notation.write(self, chance: Chance) -> Text {
-  claim match self {
-    :percentage => chance.is_described(result)
-    :fixed(decimals) => chance.is_fixed(decimals, result)
-    :fraction => chance.is_fraction(result)
-  }
-
-  match self {
-    :percentage => chance.description()
-    :fixed(decimals) => chance.fixed(decimals)
-    :fraction => chance.fraction_text()
-  }
 }
 
 fn row(label: Str, value: Str) -> Text {
