@@ -5,6 +5,7 @@ import system
 import ./chance { Chance, Decimals }
 import ./characters { Alphabet, Confusables, is_ascii_alphanumeric }
 import ./notation { Notation }
+import ./notes
 import ./report
 import ./request { Request }
 import ./sizing
@@ -170,7 +171,7 @@ fn answer(request: Request, notation: Notation) -> Outcome {
   // The report is printed first, even if a part of it is refused, and no note is left out.
   claim Console.print.calls.first() is some(call)
     and call.args.t == report.text(request, request.plan(), notation).trim_end()
-  claim every note in report.notes(request) { Console.print("\n{note}") called }
+  claim every note in notes.of(request) { Console.print("\n{note}") called }
   claim succeeds
     == (request.plan().is_decided(request.budget) and request.plan().has_final_advice())
   claim if succeeds {
@@ -179,7 +180,7 @@ fn answer(request: Request, notation: Notation) -> Outcome {
 
   plan = request.plan()
   Console.print(report.text(request, plan, notation).trim_end())
-  for note in report.notes(request) { Console.print("\n{note}") }
+  for note in notes.of(request) { Console.print("\n{note}") }
 
   if not (plan.has_verdict(request.budget) and plan.has_final_advice()) {
     hint = if request.method is :exact { " (try --bounds)" } else { "" }
