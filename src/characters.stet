@@ -59,6 +59,8 @@ pub fn is_ascii_alphanumeric(char: Char) -> Bool { char is '0'..='9' | 'A'..='Z'
 // Whether this is a visible ASCII character other than a letter or a digit.
 pub fn is_punctuation(char: Char) -> Bool { char is '!'..='~' and not is_ascii_alphanumeric(char) }
 
+pub fn is_outside_ascii(char: Char) -> Bool { char > '\u{7f}' }
+
 // The characters that one random place is drawn from. Each is as likely as any other.
 pub type Alphabet { pub readonly chars: List<Char> } where chars.size > 0
   claim @chars.all_distinct(char => char)
@@ -255,13 +257,6 @@ pub fn Confusables.merge(self, alphabet: Alphabet) -> Weights {
   weights.values().map(count => Weight(count))
 }
 
-// Whether this is an ASCII capital that isn't confused with its small letter.
-pub fn Confusables.splits_cases(self, char: Char) -> Bool {
-  claim result == (char is 'A'..='Z' and not @confuses(char, char.lower_ascii()))
-
-  char is 'A'..='Z' and @sound_of(char) != @sound_of(char.lower_ascii())
-}
-
 // How many of `chars` have each sound.
 pub spec fn Confusables.weights(self, chars: [Char]) -> [Int] {
   heard = @sounds_of(chars)
@@ -312,7 +307,7 @@ proof fn counts_add_up(listed: [Char], heard: [Char]) {
 }
 
 // A sound is named by the first character of its group.
-fn Confusables.sound_of(self, char: Char) -> Char {
+pub fn Confusables.sound_of(self, char: Char) -> Char {
   claim result == @sound(char)
 
   if @groups.first_where(group => group.has(char)) is some(group) { group[0] } else { char }

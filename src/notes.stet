@@ -1,7 +1,8 @@
 // Points out input that's valid, but that understates the risk if it's a slip.
-import ./characters { Confusables, is_punctuation }
+import ./characters { Confusables, is_outside_ascii, is_punctuation }
 import ./request { Request }
 import ./template { Template }
+import ./volumes { Lifetime, Volumes }
 
 const unused_lead = "Note: these are listed as confusable, but are never drawn:"
 const outside_lead = "Note: --alphabet only sets *, so your template can still draw:"
@@ -19,7 +20,7 @@ spec fn lists(line: Str, lead: Str, char: Char) -> Bool {
   start.is_prefix_of(line.char_list()) and line.char_list()[start.size..].has(char)
 }
 
-// Returns the notes that end the report.
+// Returns the notes that end the report, in order.
 pub fn of(request: Request) -> List<Text> {
   // If the template can draw a character that the alphabet leaves out, the user is told.
   claim every char: Char {
@@ -56,33 +57,70 @@ pub fn of(request: Request) -> List<Text> {
   }
 
   Request { template: given, confusables, daily, lifetime, .. } = request
-  var lines = List<Text>()
-  if daily.size < lifetime {
-    lines.push(
-      "Note: codes are live for {lifetime.with_commas()} days, but the volumes cover only "
-        + "{daily.size.with_commas()}. If codes are issued on other days too, the risk may be far "
-        + "higher. Each volume is one day's: 500x30 is 500 a day for 30 days."
-    )
+  drawn = given.drawn_chars()
+  candidates: List<Text?> = [
+    on_short_volumes(daily, lifetime),
+    on_unused_confusables(confusables, drawn),
+    on_chars_outside_alphabet(given, drawn),
+    on_punctuation(drawn),
+    on_chars_outside_ascii(drawn),
+    on_cases(given, confusables),
+  ]
+
+  candidates.filter_map(note => note)
+}
+
+fn on_short_volumes(daily: Volumes, lifetime: Lifetime) -> Text? {
+  if daily.size >= lifetime { return none }
+  "Note: codes are live for {lifetime.with_commas()} days, but the volumes cover only "
+    + "{daily.size.with_commas()}. If codes are issued on other days too, the risk may be far "
+    + "higher. Each volume is one day's: 500x30 is 500 a day for 30 days."
+}
+
+fn on_unused_confusables(confusables: Confusables, drawn: Set<Char>) -> Text? {
+  listed = confusables.groups.flat_map(group => group)
+  listing(unused_lead, listed.filter(char => not drawn.has(char)))
+}
+
+fn on_chars_outside_alphabet(given: Template, drawn: Set<Char>) -> Text? {
+  claim every char: Char {
+    if drawn.has(char) and not given.alphabet.chars.has(char) {
+      result is some(line) and lists(line, outside_lead, char)
+    }
   }
 
-  drawn = given.drawn_chars()
-  unused = confusables.groups.flat_map(group => group).filter(char => not drawn.has(char))
-  if not unused.is_empty() { lines.push(listing(unused_lead, unused)) }
-
   alphabet = Set.of(given.alphabet.chars)
-  outside = drawn.keys().filter(char => not alphabet.has(char)).sorted()
-  if not outside.is_empty() { lines.push(listing(outside_lead, outside)) }
+  listing(outside_lead, drawn.keys().filter(char => not alphabet.has(char)).sorted())
+}
 
-  marks = drawn.keys().filter(is_punctuation).sorted()
-  if not marks.is_empty() { lines.push(listing(punctuation_lead, marks)) }
+fn on_punctuation(drawn: Set<Char>) -> Text? {
+  claim every char: Char {
+    if drawn.has(char) and is_punctuation(char) {
+      result is some(line) and lists(line, punctuation_lead, char)
+    }
+  }
 
-  non_ascii = drawn.keys().filter(char => char > '\u{7f}').sorted()
-  if not non_ascii.is_empty() { lines.push(listing(non_ascii_lead, non_ascii)) }
+  listing(punctuation_lead, drawn.keys().filter(is_punctuation).sorted())
+}
 
-  letters = letters_with_two_sounds(given, confusables)
-  if not letters.is_empty() { lines.push(case_listing(letters)) }
+fn on_chars_outside_ascii(drawn: Set<Char>) -> Text? {
+  claim every char: Char {
+    if drawn.has(char) and Int(char) > 127 {
+      result is some(line) and lists(line, non_ascii_lead, char)
+    }
+  }
 
-  lines
+  listing(non_ascii_lead, drawn.keys().filter(is_outside_ascii).sorted())
+}
+
+fn on_cases(given: Template, confusables: Confusables) -> Text? {
+  claim every capital in letters_with_two_sounds(given, confusables) {
+    result is some(line)
+      and lists(line, cases_lead, capital)
+      and lists(line, cases_lead, capital.lower_ascii())
+  }
+
+  listing(cases_lead, letters_with_two_sounds(given, confusables), :both_cases)
 }
 
 // Returns the capital of each ASCII letter that a * draws in both cases, as different sounds.
@@ -95,35 +133,39 @@ fn letters_with_two_sounds(given: Template, confusables: Confusables) -> List<Ch
         and not confusables.confuses(char, char.lower_ascii()))
   }
 
-  drawn = given.star_chars()
-  drawn.keys()
-    .filter(char => confusables.splits_cases(char) and drawn.has(char.lower_ascii()))
+  if not given.has_star() { return [] }
+  alphabet = given.alphabet.chars
+  alphabet
+    .filter(char => char is 'A'..='Z' and alphabet.has(char.lower_ascii()))
+    .filter(capital => confusables.sound_of(capital) != confusables.sound_of(capital.lower_ascii()))
     .sorted()
 }
 
-fn listing(lead: Str, chars: [Char]) -> Text {
-  claim every char in chars { lists(result, lead, char) }
-
-  var line: Text = lead
-  for char in chars { line.add(" {char}") }
-  line
+// How a note lists its characters.
+table Style  | separator: Str {
+  as_given   | " "  // as in A B
+  both_cases | ","  // as in Aa,Bb, which is how --confusable takes them
 }
 
-// Lists both cases of each letter as --confusable takes them, as in Aa,Bb.
-fn case_listing(capitals: [Char]) -> Text {
-  claim every capital in capitals {
-    lists(result, cases_lead, capital) and lists(result, cases_lead, capital.lower_ascii())
+// Returns a note that lists the characters, or none if there aren't any.
+fn listing(lead: Str, chars: [Char], style: Style = :as_given) -> Text? {
+  claim every char in chars {
+    result is some(line)
+      and lists(line, lead, char)
+      and if style is :both_cases { lists(line, lead, char.lower_ascii()) }
   }
 
-  var line: Text = cases_lead
-  for at, capital in capitals {
-    invariant cases_lead.char_list().is_prefix_of(line.char_list())
-    invariant every done in capitals[..at] {
-      lists(line, cases_lead, done) and lists(line, cases_lead, done.lower_ascii())
+  if chars.is_empty() { return none }
+  var line: Text = lead
+  for at, char in chars {
+    invariant lead.char_list().is_prefix_of(line.char_list())
+    invariant every done in chars[..at] {
+      lists(line, lead, done) and if style is :both_cases { lists(line, lead, done.lower_ascii()) }
     }
 
-    line.add(if at == 0 { " " } else { "," })
-    line.add("{capital}{capital.lower_ascii()}")
+    line.add(if at == 0 { " " } else { style.separator })
+    line.push_char(char)
+    if style is :both_cases { line.push_char(char.lower_ascii()) }
   }
 
   line

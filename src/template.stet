@@ -199,12 +199,8 @@ pub fn Template.drawn_chars(self) -> Set<Char> {
   Set.of(used.flat_map(wildcard => @alphabet_of(wildcard).chars))
 }
 
-// Returns the alphabet's characters, or none of them if the template has no random *.
-pub fn Template.star_chars(self) -> Set<Char> {
-  claim every char: Char { result.has(char) == @star_can_draw(char) }
-
-  if @pieces.has(:random(:custom)) { Set.of(@alphabet.chars) } else { Set() }
-}
+// Whether the template has a random *, and so draws from its alphabet.
+pub fn Template.has_star(self) -> Bool { @pieces.has(:random(:custom)) }
 
 fn Template.alphabet_of(self, wildcard: Wildcard) -> Alphabet {
   match wildcard {
