@@ -5,7 +5,7 @@ part proofs/codes, proofs/weights
 import big
 import ./bounds { Bounds }
 import ./chance { Chance }
-import ./characters { Confusables, distinct }
+import ./confusables { Confusables, distinct }
 import ./odds { Odds, all_draws, clean_draws }
 import ./sounds { Place, Weight, products, scaled, weights_of }
 

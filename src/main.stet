@@ -2,8 +2,10 @@
 import cli
 import io
 import system
+import ./alphabet { Alphabet }
 import ./chance { Chance, Decimals }
-import ./characters { Alphabet, Confusables, is_ascii_alphanumeric }
+import ./characters { is_ascii_alphanumeric }
+import ./confusables { Confusables, check_groups }
 import ./notation { Notation }
 import ./notes
 import ./report
@@ -147,7 +149,7 @@ fn read_request(options: Options) -> Request {
   alphabet = Alphabet.parse(options.alphabet) catch e { fail bad_input(e.message()) }
   given = Template.parse(options.template, alphabet) catch e { fail bad_input(e.message) }
   groups = options.confusable.join(",")
-  characters.check_groups(groups, given.drawn_chars()) catch e { fail bad_input(e.message()) }
+  check_groups(groups, given.drawn_chars()) catch e { fail bad_input(e.message()) }
   confusables = Confusables.parse(groups) catch e { fail bad_input(e.message()) }
   budget = Chance.parse(options.budget)
     else fail bad_input("--budget has to be a chance from 0% to 100%, such as 0.1% or 1/1000")

@@ -1,5 +1,6 @@
 // Points out input that's valid, but that understates the risk if it's a slip.
-import ./characters { Confusables, is_outside_ascii, is_punctuation }
+import ./characters { is_outside_ascii, is_punctuation }
+import ./confusables { Confusables }
 import ./request { Request }
 import ./template { Template }
 import ./volumes { Lifetime, Volumes }

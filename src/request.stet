@@ -3,8 +3,8 @@ part proofs/request
 
 import ./bounds
 import ./chance { Chance }
-import ./characters { Confusables }
 import ./codes
+import ./confusables { Confusables }
 import ./odds
 import ./sizing { Assessment, Method, Places, Plan, none_within, resized }
 import ./sounds { Place, weights_of }

@@ -1,10 +1,11 @@
 // A code template, such as BK-??####, which mixes fixed characters with random ones.
 part proofs/template
 
+import ./alphabet { Alphabet }
 import ./bounds { Bounds }
 import ./chance { Chance }
-import ./characters { Alphabet, Confusables }
 import ./codes
+import ./confusables { Confusables, weights_fit_unicode, weights_without_groups }
 import ./odds { Odds }
 import ./sounds { Place, weights_of }
 import ./work

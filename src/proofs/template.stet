@@ -180,16 +180,16 @@ pub proof fn unconfused_weights(template: Template, confusables: Confusables) {
   require confusables.groups.is_empty(), template.alphabet.chars.size <= 36
   claim template.has_weights([1], confusables)
 
-  characters.unconfused_weights(confusables, Alphabet.digits())
-  characters.unconfused_weights(confusables, Alphabet.capitals())
-  characters.unconfused_weights(confusables, template.alphabet)
+  weights_without_groups(confusables, Alphabet.digits())
+  weights_without_groups(confusables, Alphabet.capitals())
+  weights_without_groups(confusables, template.alphabet)
 }
 
 pub proof fn places_fit_unicode(template: Template, places: [Place], confusables: Confusables) {
   require template.has_places(places, confusables)
   claim every place in places { place.sum() <= work.max_chars }
 
-  characters.weights_fit_unicode(confusables, Alphabet.digits())
-  characters.weights_fit_unicode(confusables, Alphabet.capitals())
-  characters.weights_fit_unicode(confusables, template.alphabet)
+  weights_fit_unicode(confusables, Alphabet.digits())
+  weights_fit_unicode(confusables, Alphabet.capitals())
+  weights_fit_unicode(confusables, template.alphabet)
 }
