@@ -49,8 +49,8 @@ pub spec fn are_linked(written: [List<Char>], a: Char, b: Char) -> Bool {
 }
 
 // Reads groups that are separated by commas or spaces, as in "0O,1IL". Groups that share a
-// character are merged.
-pub fn Confusables.parse(text: Str) -> Confusables {
+// character are merged. `drawn` has the characters that the template can draw.
+pub fn Confusables.parse(text: Str, drawn: Set<Char>) -> Confusables {
   // Whatever the user lists together is confused, and nothing is confused without a reason.
   claim if succeeds {
     every group in written_groups(text) {
@@ -68,7 +68,15 @@ pub fn Confusables.parse(text: Str) -> Confusables {
     }
   }
 
+  // A group only ever has ASCII letters, ASCII digits and characters that are drawn.
+  claim if succeeds {
+    every group in written_groups(text) {
+      every char in group { is_ascii_alphanumeric(char) or drawn.has(char) }
+    }
+  }
+
   written = written_groups(text)
+  check_groups(written, drawn)
   var confusables = Confusables { groups: [] }
   for at, group in written {
     invariant every a: Char {
@@ -96,12 +104,12 @@ pub fn written_groups(text: Str) -> List<List<Char>> {
 
 // Refuses groups with anything but ASCII letters, ASCII digits and characters that are drawn. It
 // was likely meant as a separator or a range, as in "B/D,M/N" or "B-E".
-pub fn check_groups(text: Str, drawn: Set<Char>) {
-  claim succeeds == every group in written_groups(text) {
+fn check_groups(written: [List<Char>], drawn: Set<Char>) {
+  claim succeeds == every group in written {
     every char in group { is_ascii_alphanumeric(char) or drawn.has(char) }
   }
 
-  for group in written_groups(text) {
+  for group in written {
     for char in group {
       if not is_ascii_alphanumeric(char) and not drawn.has(char) {
         fail Problem.stray_confusable(char)

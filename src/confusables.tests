@@ -2,7 +2,7 @@ import unicode
 import ./characters { chars_where }
 
 fn weights(alphabet: Str, confusable: Str) -> Weights {
-  Confusables.parse(confusable).merge(Alphabet.parse(alphabet))
+  Confusables.parse(confusable, Set()).merge(Alphabet.parse(alphabet))
 }
 
 test "confusable characters make one heavier sound" {
@@ -20,20 +20,18 @@ test "groups that share a character are merged, even if the alphabet lacks it" {
   expect weights("0QX", "0O,OQ") == [2, 1]
 }
 
-// Reads groups as main does, for a template that draws these characters.
-fn read_groups(text: Str, drawn: [Char]) -> Confusables {
-  check_groups(text, Set.of(drawn))
-  Confusables.parse(text)
-}
-
 test "a group of one character, or with a control character, is refused" {
-  expect read_groups("A\u{1b}", ['A']) fails :stray_confusable('\u{1b}')
-  expect Confusables.parse(each("0,O", "00")) fails :lone_confusable('0')
+  expect Confusables.parse("A\u{1b}", Set.of(['A'])) fails :stray_confusable('\u{1b}')
+  expect Confusables.parse(each("0,O", "00"), Set()) fails :lone_confusable('0')
+
+  // A character that no group may have is the first complaint, wherever it stands.
+  expect Confusables.parse("0,B/D", Set()) fails :stray_confusable('/')
 }
 
 test "of the characters that aren't drawn, a group can have only ASCII letters and digits" {
+  drawn = Set.of(['€'])
   accepted = chars_where(char => {
-    confusables = read_groups("€{char}€", ['€']) catch _ { return false }
+    confusables = Confusables.parse("€{char}€", drawn) catch _ { return false }
     confusables.groups.any(group => group.has(char))
   })
 
@@ -43,7 +41,7 @@ test "of the characters that aren't drawn, a group can have only ASCII letters a
 test "every character that an alphabet can have can be listed as confusable" {
   never_merged = chars_where(char => {
     alphabet = Alphabet.parse("A{char}") catch _ { return false }
-    confusables = read_groups("A{char}", alphabet.chars) catch _ { return true }
+    confusables = Confusables.parse("A{char}", Set.of(alphabet.chars)) catch _ { return true }
     confusables.merge(alphabet) != [2]
   })
 
@@ -63,7 +61,7 @@ test "an alphabet or a group has just the characters that a person sees in it" {
     ["A{char}", "{char}A", "\u{1f1e6}{char}", "\u{1f44d}{char}", "\u{1100}{char}"].any(text => {
       alphabet: Alphabet? = Alphabet.parse(text) catch _ { none }
       drawn: List<Char> = alphabet?.chars else []
-      groups: List<List<Char>> = read_groups(text, drawn).groups catch _ { [] }
+      groups: List<List<Char>> = Confusables.parse(text, Set.of(drawn)).groups catch _ { [] }
       seen = seen_count(text)
       (alphabet is some(read) and read.chars.size != seen)
         or groups.any(group => group.size != seen)
@@ -79,7 +77,8 @@ test "two characters have one sound just if a chain of pairs links them" (
   pairs: List<(Letter, Letter)>,
 ) {
   links = pairs.filter(((left, right)) => left != right)
-  confusables = Confusables.parse(links.map(((left, right)) => left.name + right.name).join(","))
+  groups = links.map(((left, right)) => left.name + right.name)
+  confusables = Confusables.parse(groups.join(","), Set())
   for start in Letter.all {
     var linked = Set.of([start])
     for _ in Letter.all {

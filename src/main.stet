@@ -5,7 +5,7 @@ import system
 import ./alphabet { Alphabet }
 import ./chance { Chance, Decimals }
 import ./characters { is_ascii_alphanumeric }
-import ./confusables { Confusables, check_groups }
+import ./confusables { Confusables }
 import ./notation { Notation }
 import ./notes
 import ./report
@@ -130,7 +130,8 @@ fn read_request(options: Options) -> Request {
     result.template.is_spelled(options.template)
       and result.template.alphabet == Alphabet.parse(options.alphabet)
       and Chance.parse(options.budget) == result.budget
-      and result.confusables == Confusables.parse(options.confusable.join(","))
+      and result.confusables
+        == Confusables.parse(options.confusable.join(","), result.template.drawn_chars())
       and result.lifetime == options.lifetime
       and (result.method is :bounds) == options.bounds
   }
@@ -149,8 +150,10 @@ fn read_request(options: Options) -> Request {
   alphabet = Alphabet.parse(options.alphabet) catch e { fail bad_input(e.message()) }
   given = Template.parse(options.template, alphabet) catch e { fail bad_input(e.message) }
   groups = options.confusable.join(",")
-  check_groups(groups, given.drawn_chars()) catch e { fail bad_input(e.message()) }
-  confusables = Confusables.parse(groups) catch e { fail bad_input(e.message()) }
+  confusables = Confusables.parse(groups, given.drawn_chars()) catch e {
+    fail bad_input(e.message())
+  }
+
   budget = Chance.parse(options.budget)
     else fail bad_input("--budget has to be a chance from 0% to 100%, such as 0.1% or 1/1000")
   daily = read_volumes(options)

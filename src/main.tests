@@ -196,7 +196,7 @@ test "it exits with 1 if no length is within the budget" with scenarios {
 test "no text makes a parser panic" (text: Text) {
   _ = Chance.parse(text)
   _ = Alphabet.parse(text) catch _ {}
-  _ = Confusables.parse(text) catch _ {}
+  _ = Confusables.parse(text, Set.of(text.char_list())) catch _ {}
   _ = volumes.parse(text) catch _ {}
   _ = volumes.first_line_with_columns(text)
   given = Template.parse(text, Alphabet.digits()) catch _ { return }
