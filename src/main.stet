@@ -3,11 +3,12 @@ import cli
 import io
 import system
 import ./alphabet { Alphabet }
-import ./chance { Chance, Decimals }
+import ./chance { Chance }
 import ./characters { is_ascii_alphanumeric }
 import ./confusables { Confusables }
 import ./notation { Notation }
 import ./notes
+import ./percentages { Decimals }
 import ./report
 import ./request { Request }
 import ./sizing

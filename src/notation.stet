@@ -1,6 +1,7 @@
 // How the two chances of a report are written, whether they're exact or bounded.
 import ./bounds { Risk }
-import ./chance { Chance, Decimals, Direction, read_fixed }
+import ./chance { Chance }
+import ./percentages { Decimals, Direction, read_fixed }
 
 pub type Notation = percentage | fixed(Decimals) | fraction
 
@@ -51,38 +52,38 @@ fn Notation.at_most(self, bound: Chance) -> Text {
   match self {
     :fraction if bound.is_one() => "under 1"
     :percentage if not bound.is_at_most(Chance.of(9999, 10_000)) => "under 100%"
-    :fixed(decimals) if not bound.is_at_most(Chance.nearly_one(decimals)) =>
-      "under " + Chance.one().fixed(decimals)
+    :fixed(decimals) if not bound.is_at_most(percentages.nearly_one(decimals)) =>
+      "under " + percentages.fixed(Chance.one(), decimals)
     else => "at most " + @write_bound(bound, :up)
   }
 }
 
 spec fn Notation.shows(self, bound: Chance, direction: Direction, number: [u8]) -> Bool {
   match self {
-    :percentage => bound.is_rounded(direction, number)
-    :fixed(decimals) => bound.is_fixed_toward(direction, decimals, number)
+    :percentage => percentages.is_rounded(bound, direction, number)
+    :fixed(decimals) => percentages.is_fixed_toward(bound, direction, decimals, number)
     :fraction => bound.is_fraction(number)
   }
 }
 
 fn Notation.write_bound(self, bound: Chance, direction: Direction) -> Text {
   match self {
-    :percentage => bound.rounded_toward(direction)
-    :fixed(decimals) => bound.fixed_toward(direction, decimals)
+    :percentage => percentages.rounded_toward(bound, direction)
+    :fixed(decimals) => percentages.fixed_toward(bound, direction, decimals)
     :fraction => bound.fraction_text()
   }
 }
 
 fn Notation.write(self, chance: Chance) -> Text {
   claim match self {
-    :percentage => chance.is_described(result)
-    :fixed(decimals) => chance.is_fixed(decimals, result)
+    :percentage => percentages.is_described(chance, result)
+    :fixed(decimals) => percentages.is_fixed(chance, decimals, result)
     :fraction => chance.is_fraction(result)
   }
 
   match self {
-    :percentage => chance.description()
-    :fixed(decimals) => chance.fixed(decimals)
+    :percentage => percentages.description(chance)
+    :fixed(decimals) => percentages.fixed(chance, decimals)
     :fraction => chance.fraction_text()
   }
 }

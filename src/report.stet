@@ -2,6 +2,7 @@
 import big { Integer }
 import ./chance { Chance }
 import ./notation { Notation }
+import ./percentages
 import ./request { Request }
 import ./sizing { Assessment, Plan }
 import ./template { Template }
@@ -65,7 +66,7 @@ pub fn text(request: Request, plan: Plan, notation: Notation) -> Text {
 
 fn heading(plan: Plan, budget: Chance) -> Text {
   day = "day {plan.day.number.with_commas()}, with {plan.day.live.with_noun("live code")}"
-  "Riskiest day: {day}\nRisk budget:  {budget.description()}\n"
+  "Riskiest day: {day}\nRisk budget:  {percentages.description(budget)}\n"
 }
 
 fn verdict(plan: Plan, given: Template, budget: Chance, notation: Notation) -> Text {
