@@ -49,8 +49,8 @@ pub fn Chance.is_at_most(self, limit: Chance) -> Bool {
 // What a number such as 0.125 stands for: 125, in units of which a whole has 1,000.
 pub spec fn read_number(number: [u8]) -> (Int, Int) {
   (whole, after_point) = number.cut('.')
-  decimals = after_point else []
-  (value_of_digits(whole + decimals, 10), pow10(decimals.size))
+  decimal_digits = after_point else []
+  (value_of_digits(whole + decimal_digits, 10), pow10(decimal_digits.size))
 }
 
 // Whether the text is this chance in full, as a fraction such as 3/8.
@@ -73,9 +73,9 @@ pub fn Chance.parse(text: Str) -> Chance? {
 
   if text.strip_suffix("%") is some(percentage) {
     (whole, after_point) = percentage.cut('.')
-    decimals = after_point else ""
-    proof hundred_and_zeros(decimals.size)
-    return parse_fraction(whole + decimals, "100" + "0".repeat(decimals.size))
+    decimal_digits = after_point else ""
+    proof hundred_and_zeros(decimal_digits.size)
+    return parse_fraction(whole + decimal_digits, "100" + "0".repeat(decimal_digits.size))
   }
 
   (above, below) = text.cut('/')

@@ -1,7 +1,7 @@
 // How the two chances of a report are written, whether they're exact or bounded.
 import ./bounds { Risk }
 import ./chance { Chance }
-import ./percentages { Decimals, Direction, read_fixed }
+import ./percentages { Decimals, Direction, decimals_near_one, nearly_one, read_fixed }
 
 pub type Notation = percentage | fixed(Decimals) | fraction
 
@@ -51,8 +51,8 @@ fn Notation.at_most(self, bound: Chance) -> Text {
 
   match self {
     :fraction if bound.is_one() => "under 1"
-    :percentage if not bound.is_at_most(Chance.of(9999, 10_000)) => "under 100%"
-    :fixed(decimals) if not bound.is_at_most(percentages.nearly_one(decimals)) =>
+    :percentage if not bound.is_at_most(nearly_one(decimals_near_one)) => "under 100%"
+    :fixed(decimals) if not bound.is_at_most(nearly_one(decimals)) =>
       "under " + percentages.fixed(Chance.one(), decimals)
     else => "at most " + @write_bound(bound, :up)
   }
@@ -60,7 +60,7 @@ fn Notation.at_most(self, bound: Chance) -> Text {
 
 spec fn Notation.shows(self, bound: Chance, direction: Direction, number: [u8]) -> Bool {
   match self {
-    :percentage => percentages.is_rounded(bound, direction, number)
+    :percentage => percentages.is_four_digits_toward(bound, direction, number)
     :fixed(decimals) => percentages.is_fixed_toward(bound, direction, decimals, number)
     :fraction => bound.is_fraction(number)
   }
@@ -68,7 +68,7 @@ spec fn Notation.shows(self, bound: Chance, direction: Direction, number: [u8]) 
 
 fn Notation.write_bound(self, bound: Chance, direction: Direction) -> Text {
   match self {
-    :percentage => percentages.rounded_toward(bound, direction)
+    :percentage => percentages.four_digits_toward(bound, direction)
     :fixed(decimals) => percentages.fixed_toward(bound, direction, decimals)
     :fraction => bound.fraction_text()
   }
@@ -76,7 +76,7 @@ fn Notation.write_bound(self, bound: Chance, direction: Direction) -> Text {
 
 fn Notation.write(self, chance: Chance) -> Text {
   claim match self {
-    :percentage => percentages.is_described(chance, result)
+    :percentage => percentages.is_description(chance, result)
     :fixed(decimals) => percentages.is_fixed(chance, decimals, result)
     :fraction => chance.is_fraction(result)
   }

@@ -24,7 +24,7 @@ test "only a chance of 0 or 1 is described as one" {
 
 test "a percentage is within half of its last digit" (cases: u32, others: u32) {
   chance = Chance.of(Int(cases) + 1, Int(cases) + Int(others) + 2)
-  [word, number] = percentage(chance).words().list() else panic("it has two words")
+  [word, number] = exactly_or_about(chance).words().list() else panic("it has two words")
   shown = Chance.parse(number) else panic("it's a percentage")
   error = shown.cases.mul(chance.total).sub(chance.cases.mul(shown.total)).abs()
   expect error.mul_int(2).compare(chance.total) <= 0
@@ -32,7 +32,7 @@ test "a percentage is within half of its last digit" (cases: u32, others: u32) {
 }
 
 fn both_ways(cases: Int, total: Int) -> Text {
-  Direction.all.map(direction => rounded_toward(Chance.of(cases, total), direction)).join(" ")
+  Direction.all.map(direction => four_digits_toward(Chance.of(cases, total), direction)).join(" ")
 }
 
 test "a bound is rounded outward to four significant digits, and keeps its trailing zeros" {
