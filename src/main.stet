@@ -179,7 +179,7 @@ fn answer(request: Request, notation: Notation) -> Outcome {
     and call.args.t == report.text(request, request.plan(), notation).trim_end()
   claim every note in notes.of(request) { Console.print("\n{note}") called }
   claim succeeds
-    == (request.plan().is_decided(request.budget) and request.plan().has_final_advice())
+    == (request.plan().has_verdict_spec(request.budget) and request.plan().has_final_advice())
   claim if succeeds {
     result == if request.has_no_length() { :no_length } else { :sized }
   }

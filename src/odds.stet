@@ -60,9 +60,7 @@ pub fn of(sounds: Sounds, live: Live) -> Odds {
     return Odds { collision: Chance.zero(), retry: Chance.zero() }
   }
 
-  if sounds.are_outnumbered_by(live) {
-    return Odds { collision: Chance.one(), retry: Chance.one() }
-  }
+  if sounds.is_outnumbered_by(live) { return Odds { collision: Chance.one(), retry: Chance.one() } }
 
   (before_last, clean) = count_clean_draws(sounds, live)
   Odds {

@@ -116,7 +116,7 @@ pub fn Request.plan(self) -> Plan {
   claim if @template.random_length() <= 12 {
     if (@is_plain() and (live <= 150_000 or is_outnumbered))
         or (@is_ordinary() and (live <= 15_000 or is_outnumbered)) {
-      result.is_decided(@budget)
+      result.has_verdict_spec(@budget)
     }
   }
 

@@ -25,7 +25,7 @@ pub spec fn resized(places: Places, length: Int) -> [Place] {
 // How a template with `length` random characters does on the riskiest day.
 pub data Assessment { length: Int, code_count: Integer, sound_count: Integer, risk: Risk }
 
-fn Assessment.exact(heard: Sounds, take found: Odds) -> Assessment {
+fn Assessment.exactly(heard: Sounds, take found: Odds) -> Assessment {
   Assessment {
     length: heard.places.size,
     code_count: heard.code_count,
@@ -81,13 +81,14 @@ pub spec fn Plan.is_exact(self) -> Bool {
     and @advice is not some(:safe(_))
 }
 
-// Whether it says that the given template is within the budget, or that it's over.
-pub spec fn Plan.is_decided(self, budget: Chance) -> Bool {
+// Whether it says that the given template is within the budget, or that it's over. Claims use
+// this, and `has_verdict` is proved to agree with it.
+pub spec fn Plan.has_verdict_spec(self, budget: Chance) -> Bool {
   @given is some(given) and not given.risk.is_open(budget)
 }
 
 pub fn Plan.has_verdict(self, budget: Chance) -> Bool {
-  claim result == @is_decided(budget)
+  claim result == @has_verdict_spec(budget)
 
   @given is some(given) and given.risk.side(budget) is not :open
 }
@@ -173,7 +174,7 @@ pub fn plan(
   }
 
   // A part that bounds settle keeps them.
-  claim if bound(places, result.day.live, allowance) returns given {
+  claim if assess_by_bounds(places, result.day.live, allowance) returns given {
     if method is :bounds and not given.risk.is_open(budget) { result.given == given }
   }
 
@@ -182,8 +183,8 @@ pub fn plan(
   }
 
   // Whatever exact work can answer is answered, and without bounds nothing else is.
-  spec can_advise = try_to_advise(places, result.day.live, budget, allowance) is not none
-  spec can_assess = try_to_assess(places, result.day.live, allowance) is not none
+  spec can_advise = try_to_advise(:exact, places, result.day.live, budget, allowance) is not none
+  spec can_assess = try_to_assess(:exact, places, result.day.live, allowance) is not none
     or (result.advice is some(:shortest(found)) and found.length == places.size)
   claim if can_advise {
     result.has_final_advice()
@@ -192,13 +193,13 @@ pub fn plan(
   }
 
   claim if can_assess {
-    result.is_decided(budget)
+    result.has_verdict_spec(budget)
   } else {
     method is :bounds or result.given is none
   }
 
   claim if is_ample(allowance) and are_odds_promised(places, result.day.live) {
-    result.is_decided(budget)
+    result.has_verdict_spec(budget)
   }
 
   claim if is_ample(allowance) and is_advice_promised(places, result.day.live, budget) {
@@ -212,14 +213,12 @@ pub fn plan(
   day = volumes.riskiest_day(daily, lifetime)
   var answer = Plan { day, given: none, advice: none }
   if method is :bounds {
-    answer.given = bound(places, day.live, allowance) catch work.TooLarge(_) { none }
-    answer.advice = advise_by_bounds(places, day.live, budget, allowance) catch work.TooLarge(_) {
-      none
-    }
+    answer.given = try_to_assess(:bounds, places, day.live, allowance)
+    answer.advice = try_to_advise(:bounds, places, day.live, budget, allowance)
   }
 
   if not answer.has_final_advice() {
-    answer.advice = try_to_advise(places, day.live, budget, allowance) else answer.advice
+    answer.advice = try_to_advise(:exact, places, day.live, budget, allowance) else answer.advice
   }
 
   if not answer.has_verdict(budget) {
@@ -227,7 +226,7 @@ pub fn plan(
       proof resized_to_fit(places, places.size)
       answer.given = found
     } else {
-      answer.given = try_to_assess(places, day.live, allowance) else answer.given
+      answer.given = try_to_assess(:exact, places, day.live, allowance) else answer.given
     }
   }
 
@@ -280,15 +279,17 @@ spec fn Plan.has_answers_of(self, other: Plan, budget: Chance) -> Bool {
   }
 }
 
-fn try_to_assess(places: Places, live: Live, allowed: Allowance) -> Assessment? {
-  assess(places, live, allowed) catch work.TooLarge(_) { none }
+// Returns none if it's too large a job.
+fn try_to_assess(method: Method, places: Places, live: Live, allowed: Allowance) -> Assessment? {
+  match method {
+    :exact => assess_exactly(places, live, allowed)
+    :bounds => assess_by_bounds(places, live, allowed)
+  } catch work.TooLarge(_) {
+    none
+  }
 }
 
-fn try_to_advise(places: Places, live: Live, budget: Chance, allowed: Allowance) -> Advice? {
-  advise(places, live, budget, allowed) catch work.TooLarge(_) { none }
-}
-
-fn assess(places: Places, live: Live, allowed: Allowance) -> Assessment {
+fn assess_exactly(places: Places, live: Live, allowed: Allowance) -> Assessment {
   claim if succeeds { result.is_exact(places, live) }
   spec is_promised = is_ample(allowed) and are_odds_promised(places, live)
   claim if is_promised { succeeds }
@@ -308,10 +309,46 @@ fn assess(places: Places, live: Live, allowed: Allowance) -> Assessment {
     allowance.check(work.of_odds(heard, live))
   }
 
-  Assessment.exact(heard, odds.of(heard, live))
+  Assessment.exactly(heard, odds.of(heard, live))
 }
 
-fn advise(places: Places, live: Live, budget: Chance, allowed: Allowance) -> Advice {
+fn assess_by_bounds(places: Places, live: Live, allowed: Allowance) -> Assessment {
+  claim if succeeds { result.is_true_of(places, live) }
+  spec is_promised = is_ample(allowed) and are_bounds_promised(places)
+  claim if is_promised { succeeds }
+
+  var tally = Tally(), allowance = allowed
+  for at, place in places {
+    invariant tally.places == places[..at]
+    invariant if is_promised { allowance.left >= allowed.left - 100_000_000 * at }
+
+    proof if is_promised { work.a_hundred_places_are_short(tally) }
+    allowance.spend(work.of_tallying(tally, place))
+    tally.add_place(place)
+  }
+
+  proof if is_promised { work.a_hundred_places_are_short(tally) }
+  allowance.check(work.of_bounds(tally, live))
+  Assessment.by_bounds(tally, live)
+}
+
+// Returns none if it's too large a job, or if bounds have nothing sure to say.
+fn try_to_advise(
+  method: Method,
+  places: Places,
+  live: Live,
+  budget: Chance,
+  allowed: Allowance,
+) -> Advice? {
+  match method {
+    :exact => advise_exactly(places, live, budget, allowed)
+    :bounds => advise_by_bounds(places, live, budget, allowed)
+  } catch work.TooLarge(_) {
+    none
+  }
+}
+
+fn advise_exactly(places: Places, live: Live, budget: Chance, allowed: Allowance) -> Advice {
   claim if succeeds and result is :shortest(found) {
     found.is_recommendable(places, live, budget)
       and found.risk is :exact(_)
@@ -360,55 +397,9 @@ fn advise(places: Places, live: Live, budget: Chance, allowed: Allowance) -> Adv
     // Longer codes only take more work, so there's no use in going on past one that's too large.
     allowance.check(work.of_odds(heard, live))
     if odds_within(heard, live, budget, edit allowance) is some(found) {
-      return :shortest(Assessment.exact(heard, found))
+      return :shortest(Assessment.exactly(heard, found))
     }
   }
-}
-
-// Returns the odds, or none if the collision chance is over the budget.
-fn odds_within(heard: Sounds, live: Live, budget: Chance, edit allowance: Allowance) -> Odds? {
-  claim if succeeds {
-    (result is not none) == is_within(heard.places, live, budget)
-  }
-
-  claim if succeeds and result is some(found) { found.are_exact(weights_of(heard.places), live) }
-
-  // With its trials on fewer codes, it takes at most half as much again as the odds alone.
-  spec most = 3 * odds_estimate(heard, live) / 2
-  claim allowance.left <= old allowance.left
-  claim if old allowance.left >= most { succeeds and allowance.left >= old allowance.left - most }
-
-  proof work.a_third_of_the_codes(heard, live)
-  proof odds.fewer_codes_are_safer(heard.places, live / 3, live, budget)
-
-  // A third of the codes take a ninth of the work, and are enough to rule out most lengths.
-  if live >= 3 and not heard.are_outnumbered_by(live) {
-    _ = try odds_within(heard, live / 3, budget, edit allowance)
-  }
-
-  allowance.spend(work.of_odds(heard, live))
-  found = odds.of(heard, live)
-  if found.collision.is_at_most(budget) { found } else { none }
-}
-
-fn bound(places: Places, live: Live, allowed: Allowance) -> Assessment {
-  claim if succeeds { result.is_true_of(places, live) }
-  spec is_promised = is_ample(allowed) and are_bounds_promised(places)
-  claim if is_promised { succeeds }
-
-  var tally = Tally(), allowance = allowed
-  for at, place in places {
-    invariant tally.places == places[..at]
-    invariant if is_promised { allowance.left >= allowed.left - 100_000_000 * at }
-
-    proof if is_promised { work.a_hundred_places_are_short(tally) }
-    allowance.spend(work.of_tallying(tally, place))
-    tally.add_place(place)
-  }
-
-  proof if is_promised { work.a_hundred_places_are_short(tally) }
-  allowance.check(work.of_bounds(tally, live))
-  Assessment.by_bounds(tally, live)
 }
 
 // Finds the first length that's surely within the budget. Returns none if there's no such length,
@@ -464,4 +455,30 @@ fn advise_by_bounds(places: Places, live: Live, budget: Chance, allowed: Allowan
       :over => {}
     }
   }
+}
+
+// Returns the odds, or none if the collision chance is over the budget.
+fn odds_within(heard: Sounds, live: Live, budget: Chance, edit allowance: Allowance) -> Odds? {
+  claim if succeeds {
+    (result is not none) == is_within(heard.places, live, budget)
+  }
+
+  claim if succeeds and result is some(found) { found.are_exact(weights_of(heard.places), live) }
+
+  // With its trials on fewer codes, it takes at most half as much again as the odds alone.
+  spec most = 3 * odds_estimate(heard, live) / 2
+  claim allowance.left <= old allowance.left
+  claim if old allowance.left >= most { succeeds and allowance.left >= old allowance.left - most }
+
+  proof work.a_third_of_the_codes(heard, live)
+  proof odds.fewer_codes_are_safer(heard.places, live / 3, live, budget)
+
+  // A third of the codes take a ninth of the work, and are enough to rule out most lengths.
+  if live >= 3 and not heard.is_outnumbered_by(live) {
+    _ = try odds_within(heard, live / 3, budget, edit allowance)
+  }
+
+  allowance.spend(work.of_odds(heard, live))
+  found = odds.of(heard, live)
+  if found.collision.is_at_most(budget) { found } else { none }
 }

@@ -123,7 +123,7 @@ fn meets_budget(places: [Place], daily: Week, lifetime: Few, budget: Chance) -> 
       if issued <= day < issued + lifetime { live += volume }
     }
 
-    if not exact_collision(assess(copy places, live, Allowance {})).is_at_most(budget) {
+    if not exact_collision(assess_exactly(copy places, live, Allowance {})).is_at_most(budget) {
       return false
     }
   }
@@ -145,8 +145,8 @@ test "the advice is the first length that meets the budget on every day" (
 
   result = plan(given, daily.map(volume => Int(volume)), lifetime, budget)
   some(:shortest(found)) = result.advice else panic("some length meets the budget")
-  expect found == assess(places, result.day.live, Allowance {})
-  expect result.given == assess(given, result.day.live, Allowance {})
+  expect found == assess_exactly(places, result.day.live, Allowance {})
+  expect result.given == assess_exactly(given, result.day.live, Allowance {})
 }
 
 fn by_bounds(
@@ -224,7 +224,7 @@ test "bounds lose no answer, and refuse nothing that exact work answers, whateve
   bounded = plan(places, [live], 1, budget, allowance, :bounds)
   if exact.given is some(given) {
     expect bounded.given?.risk.side(budget) == given.risk.side(budget)
-    _ = bound(places, live, allowance)
+    _ = assess_by_bounds(places, live, allowance)
   }
 
   expect exact.advice is not some(:safe(_))
@@ -233,7 +233,7 @@ test "bounds lose no answer, and refuse nothing that exact work answers, whateve
     expect bounded.advice is some(:shortest(same)) and same.length == found.length
 
     // The bounds may go on to a longer length than exact work does, but only past an open one.
-    own = bound(
+    own = assess_by_bounds(
       List.filled_by(found.length, at => places[min(at, places.size - 1)]),
       live,
       Allowance {},

@@ -128,7 +128,7 @@ fn merge(edit groups: List<Group>, take added: Group) {
 }
 
 // Returns true if there are more live codes than sounds, so that two of them have to sound alike.
-pub fn Sounds.are_outnumbered_by(self, live: Int) -> Bool {
+pub fn Sounds.is_outnumbered_by(self, live: Int) -> Bool {
   claim result == (live > weights_of(@places).size)
 
   Integer.from_int(live).compare(@sound_count) > 0

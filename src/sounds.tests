@@ -22,6 +22,6 @@ test "counts may be larger than an Int" {
 
 test "sounds are outnumbered only by more live codes than there are sounds" {
   sounds = sounds_of([[3, 1], [2, 2, 2]])
-  expect not sounds.are_outnumbered_by(6)
-  expect sounds.are_outnumbered_by(7)
+  expect not sounds.is_outnumbered_by(6)
+  expect sounds.is_outnumbered_by(7)
 }

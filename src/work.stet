@@ -63,7 +63,7 @@ pub fn of_odds(heard: Sounds, live: Live) -> Integer {
   claim result.value()
     == if live > weights_of(heard.places).size { 0 } else { odds_estimate(heard, live) }
 
-  if heard.are_outnumbered_by(live) { return Integer.from_int(0) }
+  if heard.is_outnumbered_by(live) { return Integer.from_int(0) }
   of_counting(heard.groups.size, bits_of(heard.code_count), live)
 }
 
