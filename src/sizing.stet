@@ -340,6 +340,14 @@ fn try_to_advise(
   budget: Chance,
   allowed: Allowance,
 ) -> Advice? {
+  if budget.is_zero() and live >= 2 {
+    prove every longest: Int { none_within(places, longest, live, budget) } by {
+      zero_is_out_of_reach(places, longest, live, budget)
+    }
+
+    return :zero_budget
+  }
+
   match method {
     :exact => advise_exactly(places, live, budget, allowed)
     :bounds => advise_by_bounds(places, live, budget, allowed)
@@ -348,6 +356,16 @@ fn try_to_advise(
   }
 }
 
+// Returns the place that a search adds after `length` of them. Returns none if that would repeat a
+// place with a single sound, which never helps.
+fn next_place(places: Places, length: Int) -> Place? {
+  require length >= 0
+
+  place = places[min(length, places.size - 1)]
+  if length >= places.size and place.size == 1 { none } else { place }
+}
+
+// Finds the first length that's within the budget.
 fn advise_exactly(places: Places, live: Live, budget: Chance, allowed: Allowance) -> Advice {
   claim if succeeds and result is :shortest(found) {
     found.is_recommendable(places, live, budget)
@@ -362,14 +380,6 @@ fn advise_exactly(places: Places, live: Live, budget: Chance, allowed: Allowance
   spec is_promised = is_ample(allowed) and is_advice_promised(places, live, budget)
   claim if is_promised { succeeds }
 
-  if budget.is_zero() and live >= 2 {
-    prove every longest: Int { none_within(places, longest, live, budget) } by {
-      zero_is_out_of_reach(places, longest, live, budget)
-    }
-
-    return :zero_budget
-  }
-
   var heard = Sounds(), allowance = allowed, length = 0
   loop {
     decreases allowance.left
@@ -380,12 +390,8 @@ fn advise_exactly(places: Places, live: Live, budget: Chance, allowed: Allowance
     // A promised search ends by length 12, so the allowance covers every length that it tries.
     prove if is_promised { length < 12 }
     proof if is_promised { work_of_length(places, heard, live) }
-    place = places[min(length, places.size - 1)]
-    if length >= places.size and place.size == 1 {
-      prove every longest: Int { none_within(places, longest, live, budget) } by {
-        repeating_never_helps(places, longest, live, budget)
-      }
-
+    place = next_place(places, length) else {
+      proof no_length_is_left(places, length, live, budget)
       return :single_sound
     }
 
@@ -417,27 +423,15 @@ fn advise_by_bounds(places: Places, live: Live, budget: Chance, allowed: Allowan
     every length: Int { none_within(places, length, live, budget) }
   }
 
-  if budget.is_zero() and live >= 2 {
-    prove every longest: Int { none_within(places, longest, live, budget) } by {
-      zero_is_out_of_reach(places, longest, live, budget)
-    }
-
-    return :zero_budget
-  }
-
   var tally = Tally(), allowance = allowed, length = 0, is_open = false
   loop {
     decreases allowance.left
     invariant length >= 0 and tally.places == resized(places, length)
     invariant is_open or none_within(places, length, live, budget)
 
-    place = places[min(length, places.size - 1)]
-    if length >= places.size and place.size == 1 {
+    place = next_place(places, length) else {
       if is_open { return none }
-      prove every longest: Int { none_within(places, longest, live, budget) } by {
-        repeating_never_helps(places, longest, live, budget)
-      }
-
+      proof no_length_is_left(places, length, live, budget)
       return :single_sound
     }
 

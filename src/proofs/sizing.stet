@@ -61,6 +61,14 @@ proof fn repeating_never_helps(places: Places, longest: Int, live: Int, budget: 
   }
 }
 
+proof fn no_length_is_left(places: Places, length: Int, live: Int, budget: Chance) {
+  require live >= 0, length >= places.size, places[places.size - 1].size == 1
+  require none_within(places, length, live, budget)
+  claim every longest: Int { none_within(places, longest, live, budget) } by {
+    repeating_never_helps(places, longest, live, budget)
+  }
+}
+
 spec fn Advice.is_right(self, places: Places, live: Int, budget: Chance) -> Bool {
   match self {
     :shortest(found) => found.length >= 1
