@@ -123,7 +123,16 @@ pub spec fn are_bounds_promised(places: Places) -> Bool {
   places.size <= 100 and every place in places { place.sum() <= work.max_chars }
 }
 
-pub spec fn is_ample(allowance: Allowance) -> Bool { allowance.left >= 15_000_000_000 }
+// The work that's enough for those jobs. An Allowance starts with the same number, but they're kept
+// apart: this is what the promises need, and that's what the program allows. `Request.plan` has to
+// prove that the one covers the other, so raising the limit leaves the proofs here as they are.
+const ample_work = 15_000_000_000
+
+pub spec fn is_ample(allowance: Allowance) -> Bool { allowance.left >= ample_work }
+
+// A promised search tries at most 12 lengths, so each may take this much. That covers adding its
+// place, and one and a half times the estimate for its odds in `work_of_length`.
+const most_per_length = ample_work / 12
 
 // The search and the given template each get the whole allowance, so that either can be answered
 // without the other. Bounds don't take from it, so they never cost an answer.
@@ -297,7 +306,7 @@ fn assess_exactly(places: Places, live: Live, allowed: Allowance) -> Assessment 
   var heard = Sounds(), allowance = allowed
   for at, place in places {
     invariant heard.places == places[..at]
-    invariant if is_promised { allowance.left >= allowed.left - 500_000 * at }
+    invariant if is_promised { allowance.left >= allowed.left - work.most_of_adding * at }
 
     proof if is_promised { work_of_length(places, heard, live) }
     allowance.spend(work.of_adding(heard, place))
@@ -320,7 +329,7 @@ fn assess_by_bounds(places: Places, live: Live, allowed: Allowance) -> Assessmen
   var tally = Tally(), allowance = allowed
   for at, place in places {
     invariant tally.places == places[..at]
-    invariant if is_promised { allowance.left >= allowed.left - 100_000_000 * at }
+    invariant if is_promised { allowance.left >= allowed.left - work.most_of_tallying * at }
 
     proof if is_promised { work.a_hundred_places_are_short(tally) }
     allowance.spend(work.of_tallying(tally, place))
@@ -385,7 +394,7 @@ fn advise_exactly(places: Places, live: Live, budget: Chance, allowed: Allowance
     decreases allowance.left
     invariant length >= 0 and heard.places == resized(places, length)
     invariant none_within(places, length, live, budget)
-    invariant if is_promised { allowance.left >= allowed.left - 1_250_000_000 * length }
+    invariant if is_promised { allowance.left >= allowed.left - most_per_length * length }
 
     // A promised search ends by length 12, so the allowance covers every length that it tries.
     prove if is_promised { length < 12 }

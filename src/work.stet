@@ -44,10 +44,14 @@ pub spec fn have_weights(places: [Place], allowed: [Int]) -> Bool {
   }
 }
 
+// The most that adding a place takes in a promised job, which has up to 36 sounds in a place and up
+// to 91 groups. It's 36 * 91 * (91 + 1 + overhead), rounded up.
+pub const most_of_adding = 500_000
+
 // Each of the place's sounds meets each group, and then searches the new groups.
 pub fn of_adding(heard: Sounds, place: Place) -> Integer {
   claim result.value() >= 1
-  claim if is_small(heard, 91) and place.size <= 36 { result.value() <= 500_000 }
+  claim if is_small(heard, 91) and place.size <= 36 { result.value() <= most_of_adding }
 
   of_multiplying(heard.groups.size, bits_of(heard.code_count), place)
 }
@@ -83,11 +87,15 @@ pub const max_chars = 0x110000
 // Whether its codes take no more bits than 100 such characters.
 pub spec fn is_short(tally: Tally) -> Bool { big.bit_size(tally.code_count.value()) <= 2100 }
 
+// The most that tallying a place takes if the codes are that short. It's
+// max_chars * (1 + 2100 / 64 + overhead), rounded up.
+pub const most_of_tallying = 100_000_000
+
 // Bounds take about as long as the exact odds of two codes with a single group. Counting them as
 // that means that they're never too large a job where exact work isn't.
 pub fn of_tallying(tally: Tally, place: Place) -> Integer {
   claim result.value() >= 1
-  claim if is_short(tally) and place.size <= max_chars { result.value() <= 100_000_000 }
+  claim if is_short(tally) and place.size <= max_chars { result.value() <= most_of_tallying }
 
   of_multiplying(1, bits_of(tally.code_count), place)
 }
