@@ -123,9 +123,9 @@ pub spec fn are_bounds_promised(places: Places) -> Bool {
   places.size <= 100 and every place in places { place.sum() <= work.max_chars }
 }
 
-// The work that's enough for those jobs. An Allowance starts with the same number, but they're kept
-// apart: this is what the promises need, and that's what the program allows. `Request.plan` has to
-// prove that the one covers the other, so raising the limit leaves the proofs here as they are.
+// The work that's enough for those jobs. An Allowance starts with the same number. It's repeated so
+// that the promises don't follow the limit that they judge: if that limit is ever lowered, the
+// claims of `Request.plan` stop holding.
 const ample_work = 15_000_000_000
 
 pub spec fn is_ample(allowance: Allowance) -> Bool { allowance.left >= ample_work }
@@ -349,6 +349,10 @@ fn try_to_advise(
   budget: Chance,
   allowed: Allowance,
 ) -> Advice? {
+  claim if result is some(:zero_budget) {
+    every length: Int { none_within(places, length, live, budget) }
+  }
+
   if budget.is_zero() and live >= 2 {
     prove every longest: Int { none_within(places, longest, live, budget) } by {
       zero_is_out_of_reach(places, longest, live, budget)
@@ -426,6 +430,7 @@ fn advise_by_bounds(places: Places, live: Live, budget: Chance, allowed: Allowan
 
   claim if succeeds and result is some(:shortest(found)) {
     none_within(places, found.length - 1, live, budget)
+      and not none_within(places, found.length, live, budget)
   }
 
   claim if succeeds and result is some(:zero_budget | :single_sound) {
