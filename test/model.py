@@ -1,5 +1,8 @@
 #!/usr/bin/env python3
-"""Compares the built program, $PROGRAM, with a model that lists every code and every day."""
+"""Compares the built program, $PROGRAM, with a model that lists every code and every day.
+
+The parts come in turn: a job, the model of its odds, the words that it should get, and the checks.
+"""
 import decimal
 import itertools
 import math
@@ -9,10 +12,63 @@ import re
 import string
 import subprocess
 from collections import Counter
+from dataclasses import dataclass
 from fractions import Fraction
 
 # The punctuation that can stand anywhere in an alphabet.
 MARKS = [char for char in string.punctuation if char not in ",-[]"]
+
+
+@dataclass
+class Job:
+    template: list  # its pieces, each of which is one character of a code
+    alphabet: str
+    groups: list
+    volumes: list
+    lifetime: int
+    budget: Fraction
+    use_bounds: bool
+    as_fraction: bool
+    places: object  # the number of decimal places, or None
+
+
+def draw_job(rng, use_bounds, places):
+    alphabet = "".join(rng.sample("0159OIBD", rng.randint(3, 5)))
+    alphabet += "".join(rng.sample("oibd”Éé", rng.randint(0, 3)))
+    alphabet += "".join(rng.sample(MARKS, rng.randint(0, 2))) + rng.choice(["", "", "-"])
+    groups = rng.sample(["0O", "1I", "59", "BD", "OQ", "QB", "I7L"], rng.randint(0, 4))
+    groups += rng.sample(["oO", "Li", "bd", "dD"], rng.randint(0, 2))
+    groups += [rng.choice("0B") + rng.choice(alphabet[2:] + "/-é") + "7"] * rng.randint(0, 1)
+    template = list(rng.choice(["*", "**", "****", "#*", "?*", "*#", "?#"]))
+    for fixed in rng.sample(["0", "O", "-", "é", " ", "\\#", "\\*", "\\\\"], rng.randint(0, 4)):
+        template.insert(rng.randint(0, len(template)), fixed)
+    volumes = [rng.randint(0, 3) for _ in range(rng.randint(1, 6))]
+    lifetime = rng.randint(1, 4)
+    budget = Fraction(1, rng.randint(1, 8))
+    as_fraction = places is None and rng.choice([False, True])
+    return Job(
+        template, alphabet, groups, volumes, lifetime, budget, use_bounds, as_fraction, places
+    )
+
+
+def run(job):
+    arguments = ["-l", str(job.lifetime), "-a", job.alphabet]
+    arguments += ["-b", f"1/{job.budget.denominator}", "-c", ",".join(job.groups)]
+    arguments += ["--fractions"] * job.as_fraction
+    arguments += [f"--decimals={job.places}"] * (job.places is not None)
+    arguments += ["--bounds"] * job.use_bounds
+    arguments += ["--", "".join(job.template), *map(str, job.volumes)]
+    print(arguments)
+    return subprocess.run([os.environ["PROGRAM"], *arguments], capture_output=True, text=True)
+
+
+# The model, which knows nothing of the program or of its report.
+
+
+def stray_confusables(job):
+    """Returns the characters that the job's groups have, but may not."""
+    allowed = string.ascii_letters + string.digits + job.alphabet * ("*" in job.template)
+    return [char for char in "".join(job.groups) if char not in allowed]
 
 
 def sounds(chars, groups):
@@ -29,6 +85,10 @@ def sound_weights(alphabets, groups):
     sound = sounds("".join(alphabets), groups)
     codes = itertools.product(*alphabets)
     return list(Counter(tuple(sound[char] for char in code) for code in codes).values())
+
+
+def random_pieces(pieces):
+    return [piece for piece in pieces if piece in "#?*"]
 
 
 def resized(pieces, length):
@@ -59,6 +119,61 @@ def bounds(weights, live):
     return mean**2 / mean_square, min(mean, 1), (live - 1) * two
 
 
+class Model:
+    """Works out a job's answers, for its own template or for any other."""
+
+    def __init__(self, job):
+        self.job = job
+        self.live = Counter()
+        for day, volume in enumerate(job.volumes, 1):
+            for age in range(job.lifetime):
+                self.live[day + age] += volume
+        self.most = max(self.live.values())
+        self.riskiest_day = min(day for day in self.live if self.live[day] == self.most)
+
+    def weights(self, template):
+        alphabets = {"#": string.digits, "?": string.ascii_uppercase, "*": self.job.alphabet}
+        choices = [alphabets.get(piece, piece[-1]) for piece in template]
+        return sound_weights(choices, self.job.groups)
+
+    def odds(self, template):
+        """Returns the collision chance and the retry chance on the riskiest day."""
+        chances = chances_all_differ(self.weights(template), self.most)
+        all_differ, until_last = chances[self.most], chances[max(self.most - 1, 0)]
+        return 1 - all_differ, (1 - all_differ / until_last if all_differ else 1)
+
+    def is_within_budget(self, template):
+        chances = chances_all_differ(self.weights(template), self.most)
+        return all(1 - chances[count] <= self.job.budget for count in self.live.values())
+
+    def shortest(self):
+        """Returns the job's template at the first length that's within the budget, or None."""
+        given = self.job.template
+        can_grow = len(self.weights(random_pieces(given)[-1:])) > 1
+        lengths = itertools.count(1) if can_grow else range(1, len(random_pieces(given)) + 1)
+        return next(filter(self.is_within_budget, (resized(given, n) for n in lengths)), None)
+
+    def limits(self, template):
+        """Returns the template's bounds, or None if it gets none."""
+        if not self.job.use_bounds:
+            return None
+        weights = self.weights(template)
+        return bounds(weights, self.most) if 2 <= self.most <= len(weights) else None
+
+    def is_open(self, template):
+        """Whether the budget falls between the template's bounds."""
+        limits = self.limits(template)
+        return limits is not None and limits[0] <= self.job.budget < limits[1]
+
+    def is_search_open(self, shortest):
+        """Whether any length up to the shortest is open."""
+        lengths = range(1, len(random_pieces(shortest)) + 1)
+        return any(self.is_open(resized(self.job.template, n)) for n in lengths)
+
+
+# The words that a report should have.
+
+
 def to_places(chance, places, rounding):
     """Returns a percentage. It's first cut in a way that can't change how it's rounded after."""
     context = decimal.Context(50, decimal.ROUND_05UP)
@@ -84,26 +199,6 @@ def bound_text(word, bound, as_fraction, places):
     context = decimal.Context(4, rounding)
     percent = context.divide(100 * bound.numerator, bound.denominator)
     return f"at {word} {percent:.{3 - percent.adjusted()}f}%" if percent < 100 else "under 100%"
-
-
-def check_chance(shown, exact, places):
-    if places is not None:
-        assert shown == fixed_text(exact, places)
-    elif "/" in shown:
-        assert shown == f"{exact.numerator}/{exact.denominator}"
-    elif shown.startswith("exactly 0 "):
-        assert exact == 0
-    elif shown.startswith("exactly 1 "):
-        assert exact == 1
-    elif shown.startswith("over 99.99%"):
-        assert Fraction(9999, 10000) < exact < 1
-    else:
-        word, number = re.match(r"(exactly|about) (\S+)%", shown).groups()
-        error = abs(Fraction(number) - 100 * exact)
-        assert 0 < exact < 1 and (error == 0) == (word == "exactly")
-        assert error <= Fraction(1, 2 * 10 ** len(number.partition(".")[2]))
-        one_in = f" (1 in {math.floor(1 / exact + Fraction(1, 2)):,})"
-        assert shown.partition("%")[2] == (one_in if exact <= Fraction(1, 10) else "")
 
 
 def volume_notes(volumes, lifetime):
@@ -138,107 +233,93 @@ def alphabet_notes(template, alphabet, groups):
     return [f"\n\nNote: {lead}: {listed}" for lead, listed in notes if listed]
 
 
-def check_case(rng, use_bounds, places):
-    alphabet = "".join(rng.sample("0159OIBD", rng.randint(3, 5)))
-    alphabet += "".join(rng.sample("oibd”Éé", rng.randint(0, 3)))
-    alphabet += "".join(rng.sample(MARKS, rng.randint(0, 2))) + rng.choice(["", "", "-"])
-    groups = rng.sample(["0O", "1I", "59", "BD", "OQ", "QB", "I7L"], rng.randint(0, 4))
-    groups += rng.sample(["oO", "Li", "bd", "dD"], rng.randint(0, 2))
-    groups += [rng.choice("0B") + rng.choice(alphabet[2:] + "/-é") + "7"] * rng.randint(0, 1)
-    given = list(rng.choice(["*", "**", "****", "#*", "?*", "*#", "?#"]))
-    for fixed in rng.sample(["0", "O", "-", "é", " ", "\\#", "\\*", "\\\\"], rng.randint(0, 4)):
-        given.insert(rng.randint(0, len(given)), fixed)
-    volumes = [rng.randint(0, 3) for _ in range(rng.randint(1, 6))]
-    lifetime = rng.randint(1, 4)
-    budget = Fraction(1, rng.randint(1, 8))
-    arguments = ["-l", str(lifetime), "-a", alphabet]
-    arguments += ["-b", f"1/{budget.denominator}", "-c", ",".join(groups)]
-    arguments += rng.choice([[], ["--fractions"]]) if places is None else [f"--decimals={places}"]
-    arguments += ["--bounds"] * use_bounds
-    arguments += ["--", "".join(given), *map(str, volumes)]
-    print(arguments)
-    result = subprocess.run([os.environ["PROGRAM"], *arguments], capture_output=True, text=True)
-    report = result.stdout
+# The checks, which compare a report with the model.
 
-    allowed = string.ascii_letters + string.digits + alphabet * ("*" in given)
-    strays = [char for char in "".join(groups) if char not in allowed]
+
+def check_chance(shown, exact, places):
+    if places is not None:
+        assert shown == fixed_text(exact, places)
+    elif "/" in shown:
+        assert shown == f"{exact.numerator}/{exact.denominator}"
+    elif shown.startswith("exactly 0 "):
+        assert exact == 0
+    elif shown.startswith("exactly 1 "):
+        assert exact == 1
+    elif shown.startswith("over 99.99%"):
+        assert Fraction(9999, 10000) < exact < 1
+    else:
+        word, number = re.match(r"(exactly|about) (\S+)%", shown).groups()
+        error = abs(Fraction(number) - 100 * exact)
+        assert 0 < exact < 1 and (error == 0) == (word == "exactly")
+        assert error <= Fraction(1, 2 * 10 ** len(number.partition(".")[2]))
+        one_in = f" (1 in {math.floor(1 / exact + Fraction(1, 2)):,})"
+        assert shown.partition("%")[2] == (one_in if exact <= Fraction(1, 10) else "")
+
+
+def check_notes(report, job):
+    warnings = re.findall("Note: codes are live.*", report)
+    assert warnings == volume_notes(job.volumes, job.lifetime), report
+    notes = alphabet_notes(job.template, job.alphabet, job.groups)
+    assert report.endswith("".join(notes) + "\n")
+    assert report.count("alphabet") + report.count("different sounds") == len(notes)
+
+
+def rows(report, label):
+    """Returns the value of that row, for each template in the report."""
+    return re.findall(f"  {label + ':':18}(.*)", report)
+
+
+def check_counts(report, model, templates):
+    weights = [model.weights(template) for template in templates]
+    assert rows(report, "Template") == ["".join(template) for template in templates]
+    assert rows(report, "Possible codes") == [f"{sum(each):,}" for each in weights]
+    assert rows(report, "Distinguishable") == [f"{len(each):,}" for each in weights]
+    assert re.findall(r"Length: +(\d+) characters?, (\d+) random", report) == [
+        (str(len(template)), str(len(random_pieces(template)))) for template in templates
+    ]
+
+
+def check_odds(collision, retry, model, template, was_open):
+    """A part that the bounds left open has to show its exact odds."""
+    job = model.job
+    exact_collision, exact_retry = model.odds(template)
+    limits = model.limits(template)
+    if limits and not was_open:
+        assert limits[0] <= exact_collision <= limits[1] and exact_retry <= limits[2]
+        words = zip(["least", "most", "most"], limits)
+        texts = [bound_text(word, limit, job.as_fraction, job.places) for word, limit in words]
+        assert (collision, retry) == (f"{texts[0]}, {texts[1]}", texts[2])
+    else:
+        check_chance(collision, exact_collision, job.places)
+        check_chance(retry, exact_retry, job.places)
+
+
+def check_result(result, job):
+    report = result.stdout
+    strays = stray_confusables(job)
     if strays:
         assert result.returncode == 2 and report == "" and f" {strays[0]}," in result.stderr, result
         return
 
-    live = Counter()
-    for day, volume in enumerate(volumes, 1):
-        for age in range(lifetime):
-            live[day + age] += volume
-    most = max(live.values())
-    riskiest = min(day for day in live if live[day] == most)
-    assert report.startswith(f"Riskiest day: day {riskiest}, with {most} live code")
-
-    assert re.findall("Note: codes are live.*", report) == volume_notes(volumes, lifetime), report
-    notes = alphabet_notes(given, alphabet, groups)
-    assert report.endswith("".join(notes) + "\n")
-    assert report.count("alphabet") + report.count("different sounds") == len(notes)
-
-    def weights(template):
-        alphabets = {"#": "0123456789", "?": "ABCDEFGHIJKLMNOPQRSTUVWXYZ", "*": alphabet}
-        return sound_weights([alphabets.get(piece, piece[-1]) for piece in template], groups)
-
-    def all_differ(template):
-        return chances_all_differ(weights(template), most)
-
-    def is_within_budget(template):
-        chances = all_differ(template)
-        return all(1 - chances[count] <= budget for count in live.values())
-
-    def random_pieces(template):
-        return [piece for piece in template if piece in "#?*"]
-
-    def check_row(label, value_of):
-        assert re.findall(f"  {label + ':':18}(.*)", report) == list(map(value_of, templates))
-
-    def has_bounds(template):
-        return use_bounds and 2 <= most <= len(weights(template))
-
-    def is_open(template):
-        if not has_bounds(template):
-            return False
-        least, highest, _ = bounds(weights(template), most)
-        return least <= budget < highest
-
-    can_grow = len(weights(random_pieces(given)[-1:])) > 1
-    lengths = itertools.count(1) if can_grow else range(1, len(random_pieces(given)) + 1)
-    shortest = next(filter(is_within_budget, (resized(given, n) for n in lengths)), None)
+    model = Model(job)
+    given, shortest = job.template, model.shortest()
     assert result.returncode == (0 if shortest else 1), result
-    assert ("Your template is within" in report) == is_within_budget(given)
-    assert ("Your template is over" in report) != is_within_budget(given)
+    assert report.startswith(f"Riskiest day: day {model.riskiest_day}, with {model.most} live code")
+    assert ("Your template is within" in report) == model.is_within_budget(given)
+    assert ("Your template is over" in report) != model.is_within_budget(given)
+    check_notes(report, job)
 
     templates = [given] if shortest in (given, None) else [given, shortest]
-    check_row("Template", "".join)
-    check_row("Possible codes", lambda template: f"{sum(weights(template)):,}")
-    check_row("Distinguishable", lambda template: f"{len(weights(template)):,}")
-    assert re.findall(r"Length: +(\d+) characters?, (\d+) random", report) == [
-        (str(len(template)), str(len(random_pieces(template)))) for template in templates
-    ]
-    collisions = re.findall(r"Collision chance: +(.*)", report)
-    retries = re.findall(r"Retry chance: +(.*)", report)
+    check_counts(report, model, templates)
+
+    collisions, retries = rows(report, "Collision chance"), rows(report, "Retry chance")
     assert len(collisions) == len(retries) == len(templates)
-    searched = [resized(given, n + 1) for n in range(len(random_pieces(shortest or given)))]
-    open_parts = [is_open(given), any(map(is_open, searched))]
-    for template, was_open, collision, retry in zip(templates, open_parts, collisions, retries):
-        chances = all_differ(template)
-        exact_retry = 1 - chances[most] / chances[max(most - 1, 0)] if chances[most] else 1
-        if has_bounds(template) and not was_open:
-            limits = bounds(weights(template), most)
-            assert limits[0] <= 1 - chances[most] <= limits[1] and exact_retry <= limits[2]
-            words = zip(["least", "most", "most"], limits)
-            as_fraction = "--fractions" in arguments
-            texts = [bound_text(word, limit, as_fraction, places) for word, limit in words]
-            assert (collision, retry) == (f"{texts[0]}, {texts[1]}", texts[2])
-        else:
-            check_chance(collision, 1 - chances[most], places)
-            check_chance(retry, exact_retry, places)
+    check_odds(collisions[0], retries[0], model, given, model.is_open(given))
+    if len(templates) == 2:
+        check_odds(collisions[1], retries[1], model, shortest, model.is_search_open(shortest))
 
 
 for seed in range(250):
     for use_bounds, places in itertools.product([False, True], [None, seed % 13]):
-        check_case(random.Random(seed), use_bounds, places)
+        drawn_job = draw_job(random.Random(seed), use_bounds, places)
+        check_result(run(drawn_job), drawn_job)
